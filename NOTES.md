@@ -1,0 +1,14 @@
+# Notes
+
+## Open questions
+- **Where is the old Python module?** None came with the spec, so legacy/model_points.py was written to play its part, with made-up products and mortality. The real one would go behind src/legacy.py.
+- **What is a selection's error?** The spec doesn't say. Here, for one forecast, it's each year's gap between the stand-ins' weighted payouts and the portfolio's, added up without signs, as a share of all that the portfolio pays. So a year that's too high can't hide one that's too low, but within a year one product can offset another.
+- **How many stand-ins?** The spec doesn't say. Unless the user asks for another number, the new selection gets as many as the old one, so that the comparison is fair.
+
+## Rules that must always hold
+1. Every policy is represented exactly once.
+2. A policy's stand-in is an actual policy of the portfolio, of the same product type.
+3. A stand-in's weight is the number of policies that it stands for, so the weights are whole numbers that add up to the number of policies.
+4. The old selection is kept if its worst error on the fitting forecasts is smaller. So we never end up with a worse fit than we had.
+5. The held-out forecasts play no part in choosing.
+6. The error that's printed is the one we'd get by running those stand-ins with those weights.
