@@ -1,0 +1,25 @@
+// What the program knows about an insurance policy. A portfolio is a list of these, and other
+// modules refer to a policy by its position in that list.
+
+pub type Product =
+  | term       // pays the amount on a death within the term
+  | endowment  // pays the amount, with bonuses, on a death or at the end of the term
+  | annuity    // pays the amount each year for life, starting at the end of the term
+
+pub type Id = Text where not it.is_blank(), "can't be blank"
+
+// The mortality table ends at 120.
+pub type Age = Int where 0 <= it <= 120
+pub type Term = Int where 1 <= it <= 120
+
+// In whole units of money. The limit keeps a payout's cents well inside what a float holds exactly.
+pub type Amount = Int where 1 <= it <= 1_000_000_000
+
+pub data Policy {
+  id: Id,
+  product: Product,
+  age: Age,
+  smoker: Bool,
+  amount: Amount,
+  term: Term,  // the years that are left
+}
