@@ -1,0 +1,1 @@
+# files: legacy/model_points.py

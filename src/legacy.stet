@@ -1,0 +1,28 @@
+// The way into the old Python module, legacy/model_points.py. legacy.py answers the port.
+import glue
+import ./policy { Policy }
+import ./selection { Selection }
+
+// The calls have no `within`, since the command has nothing else to do while Python works.
+pub port Legacy {
+  make_up_policies(count: Size, seed: u64) readonly -> List<Policy> fails glue.LibraryError
+
+  // Returns the position of each policy's stand-in.
+  group_by_age_band(policies: [Policy]) readonly -> List<Size> fails glue.LibraryError
+}
+
+pub table WrongAnswer | message: LogLine {
+  wrong_count         | "made up the wrong number of policies"
+  unsound_selection   | "didn't give each policy a stand-in of its own product"
+}
+
+pub fn made_up_portfolio(count: Size, seed: u64) -> List<Policy> {
+  policies = Legacy.make_up_policies(count, seed)
+  if policies.size != count { fail WrongAnswer.wrong_count }
+  policies
+}
+
+pub fn age_band_selection(policies: [Policy]) -> Selection {
+  Selection.checked(policies, Legacy.group_by_age_band(policies))
+    else fail WrongAnswer.unsound_selection
+}
