@@ -5,8 +5,11 @@ import random
 from collections import defaultdict, namedtuple
 
 Policy = namedtuple("Policy", "id product age smoker amount term")
+Basis = namedtuple("Basis", "mortality improvement shock lapse inflation")
 
 BAND_YEARS = 5
+LAST_AGE = 120
+SHOCK_YEARS = 2
 
 # For each product: its share of the portfolio, its ages, its terms and its median amount.
 PRODUCT_MIX = {
@@ -35,6 +38,42 @@ def make_up_policies(count, seed):
             )
         )
     return policies
+
+
+def death_rate(age, smoker, year, basis):
+    """Returns the chance of dying in a year, counted from 0, for someone who starts it at this age."""
+    if age >= LAST_AGE:
+        return 1.0
+    rate = (0.0005 + 0.00003 * 1.1**age) * basis.mortality * (1 - basis.improvement) ** year
+    if smoker:
+        rate *= 2
+    if year < SHOCK_YEARS:
+        rate *= 1 + basis.shock
+    return min(rate, 1.0)
+
+
+def project(policy, basis, years):
+    """Returns what a policy is expected to pay in each of the coming years.
+
+    Deaths come first in a year, then payments to survivors, then lapses. A lapse pays nothing, and annuities don't
+    lapse. Endowments and annuities grow with inflation from the second year, and term cover stays level.
+    """
+    payouts = [0.0] * years
+    in_force = 1.0
+    is_annuity = policy.product == "annuity"
+    growth = 1 if policy.product == "term" else 1 + basis.inflation
+    for year in range(years if is_annuity else min(policy.term, years)):
+        benefit = policy.amount * growth**year
+        deaths = in_force * death_rate(policy.age + year, policy.smoker, year, basis)
+        in_force -= deaths
+        term_is_over = year + 1 >= policy.term
+        if is_annuity:
+            payouts[year] = benefit * in_force if term_is_over else 0.0
+        else:
+            maturing = in_force if policy.product == "endowment" and term_is_over else 0.0
+            payouts[year] = benefit * (deaths + maturing)
+            in_force *= 1 - basis.lapse
+    return payouts
 
 
 def group_by_age_band(policies):

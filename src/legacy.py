@@ -16,5 +16,13 @@ def make_up_policies(count, seed):
     return [_from_old(policy) for policy in model_points.make_up_policies(count, seed)]
 
 
+def project(policies, basis, year_count):
+    old_basis = model_points.Basis(basis.mortality, basis.improvement, basis.shock, basis.lapse, basis.inflation)
+    return [
+        [round(100 * payout) for payout in model_points.project(_to_old(policy), old_basis, year_count)]
+        for policy in policies
+    ]
+
+
 def group_by_age_band(policies):
     return model_points.group_by_age_band([_to_old(policy) for policy in policies])

@@ -1,5 +1,6 @@
 // The way into the old Python module, legacy/model_points.py. legacy.py answers the port.
 import glue
+import ./forecast { Basis, Forecast, Payouts, Projection, years }
 import ./policy { Policy }
 import ./selection { Selection }
 
@@ -7,12 +8,16 @@ import ./selection { Selection }
 pub port Legacy {
   make_up_policies(count: Size, seed: u64) readonly -> List<Policy> fails glue.LibraryError
 
+  // Returns each policy's payouts.
+  project(policies: [Policy], basis: Basis, year_count: Size) readonly -> List<Payouts>
+    fails glue.LibraryError
+
   // Returns the position of each policy's stand-in.
   group_by_age_band(policies: [Policy]) readonly -> List<Size> fails glue.LibraryError
 }
 
 pub table WrongAnswer | message: LogLine {
-  wrong_count         | "made up the wrong number of policies"
+  wrong_count         | "returned the wrong number of policies"
   unsound_selection   | "didn't give each policy a stand-in of its own product"
 }
 
@@ -20,6 +25,16 @@ pub fn made_up_portfolio(count: Size, seed: u64) -> List<Policy> {
   policies = Legacy.make_up_policies(count, seed)
   if policies.size != count { fail WrongAnswer.wrong_count }
   policies
+}
+
+pub fn project(policies: [Policy], forecast: Forecast) -> Projection {
+  claim if succeeds {
+    result.forecast == forecast and result.payouts.size == policies.size
+  }
+
+  payouts = Legacy.project(policies, forecast.basis(), years)
+  if payouts.size != policies.size { fail WrongAnswer.wrong_count }
+  Projection { forecast, payouts }
 }
 
 pub fn age_band_selection(policies: [Policy]) -> Selection {
