@@ -1,0 +1,73 @@
+// How far a selection's weighted payouts are from the portfolio's. All of it is exact arithmetic.
+import ./forecast { Payouts, Projection, years }
+import ./selection { Selection, StandIn }
+
+// An error counts billionths of what the portfolio pays, so this is 100%.
+pub const whole = 1_000_000_000
+
+pub spec fn paid_in(payouts: [Payouts], year: Int) -> Int {
+  payouts.sum(policy => policy.get(year) else 0)
+}
+
+pub spec fn estimate_for(payouts: [Payouts], stand_ins: [StandIn], year: Int) -> Int {
+  stand_ins.sum(each => each.weight * (payouts.get(each.policy)?.get(year) else 0))
+}
+
+// What the portfolio pays before a year.
+pub spec fn paid_before(payouts: [Payouts], year: Int) -> Int {
+  if year <= 0 { 0 } else { paid_before(payouts, year - 1) + paid_in(payouts, year - 1) }
+}
+
+// The gaps before a year, added up without their signs.
+pub spec fn missed_before(payouts: [Payouts], stand_ins: [StandIn], year: Int) -> Int {
+  if year <= 0 { return 0 }
+  gap = estimate_for(payouts, stand_ins, year - 1) - paid_in(payouts, year - 1)
+  missed_before(payouts, stand_ins, year - 1) + gap.abs()
+}
+
+// The share is rounded up, so that only an exact match has an error of 0.
+pub spec fn true_error(payouts: [Payouts], stand_ins: [StandIn]) -> Int {
+  paid = paid_before(payouts, years)
+  if paid <= 0 {
+    0
+  } else {
+    (missed_before(payouts, stand_ins, years) * whole + paid - 1) / paid
+  }
+}
+
+pub fn error(selection: Selection, projection: Projection) -> i128 {
+  require projection.payouts.size == selection.stand_in_of.size
+  claim result == true_error(projection.payouts, selection.stand_ins)
+
+  payouts = projection.payouts
+  var paid: i128 = 0, missed: i128 = 0
+  for year in 0..years {
+    invariant paid == paid_before(payouts, year)
+    invariant missed == missed_before(payouts, selection.stand_ins, year)
+
+    actual = actual_total(payouts, year)
+    paid += actual
+    missed += (weighted_total(payouts, selection.stand_ins, year) - actual).abs()
+  }
+
+  // If the portfolio pays nothing, neither do its stand-ins.
+  if paid == 0 { 0 } else { (missed * whole + paid - 1) / paid }
+}
+
+fn actual_total(payouts: [Payouts], year: Int) -> i128 {
+  require 0 <= year < years
+  claim result == paid_in(payouts, year) and result >= 0
+
+  var total: i128 = 0
+  for policy in payouts { total += policy[year] }
+  total
+}
+
+fn weighted_total(payouts: [Payouts], stand_ins: [StandIn], year: Int) -> i128 {
+  require 0 <= year < years
+  claim result == estimate_for(payouts, stand_ins, year)
+
+  var total: i128 = 0
+  for each in stand_ins { total += i128(each.weight) * payouts[each.policy][year] }
+  total
+}
