@@ -1,0 +1,43 @@
+import ./helpers { portfolio_of }
+import ./policy { Product }
+
+fn term_clusters(curves: [Curve], count: Size) -> List<Members> {
+  by_shape(portfolio_of(curves.map(_ => :term)), curves, count).sorted()
+}
+
+test "shape matters more than size" {
+  curves: List<Curve> = [[90.0, 10.0], [10.0, 90.0], [270.0, 30.0], [30.0, 270.0]]
+  expect term_clusters(curves, 2) == [[0, 2], [1, 3]]
+}
+
+test "policies of one shape are told apart by size" {
+  expect term_clusters([[100.0], [9000.0], [110.0], [8000.0]], 2) == [[0, 2], [1, 3]]
+}
+
+test "the cluster with more money at stake is split first" {
+  policies = portfolio_of([:term, :term, :annuity, :annuity])
+  curves: List<Curve> = [[9.0, 1.0], [1.0, 9.0], [900.0, 100.0], [100.0, 900.0]]
+  expect by_shape(policies, curves, 3).sorted() == [[0, 1], [2], [3]]
+}
+
+test "policies that pay alike stay together" {
+  cents = each(0.0, 7.0)
+  expect term_clusters([[cents, 0.0], [cents, 0.0], [cents, 0.0]], 3) == [[0, 1, 2]]
+}
+
+type Small = Int where 0 <= it <= 3
+
+test "clusters share out the policies, never mix products, and use the count they're given" (
+  drawn: List<(Product, Small, Small)>,
+  count: u8,
+) {
+  policies = portfolio_of(drawn.map(policy => policy.0))
+  curves: List<Curve> = drawn.map(policy => [F64(policy.1), F64(policy.2)])
+  clusters = by_shape(policies, curves, count)
+
+  expect clusters.flat_map(members => members).sorted()
+    == List.filled_by(drawn.size, at => Size(at))
+  expect clusters.all(members => members.all(member => drawn[member].0 == drawn[members[0]].0))
+  products = Set.of(drawn.map(policy => policy.0)).size
+  expect clusters.size == Int(count).clamp(products, Set.of(drawn).size)
+}
