@@ -1,0 +1,66 @@
+import ./accuracy
+import ./forecast { Cents, Projection }
+import ./helpers { portfolio_of, projection_of, selection_of }
+
+fn curves_of(projections: [Projection]) -> List<Curve> {
+  List.filled_by(projections[0].payouts.size, policy => curve.of_policy(projections, policy))
+}
+
+test "a typical policy is exchanged for one that makes up for another cluster's error" {
+  // The typical ones are 20 and 100, which give 360 where the portfolio pays 390.
+  curves = curves_of([projection_of([[10], [20], [30], [85], [100], [145]])])
+  clusters: List<Members> = [[0, 1, 2], [3, 4, 5]]
+  expect clusters.map(members => most_typical(members, curves)) == [1, 4]
+  expect stand_in_of_each(clusters, curves) == [2, 2, 2, 4, 4, 4]
+}
+
+test "it's the worst forecast that counts" {
+  // The second policy is exact under one forecast, but misses by 50% under the other.
+  curves = curves_of([projection_of([[600], [1000], [1400]]), projection_of([[10], [5], [15]])])
+  expect stand_in_of_each([[0, 1, 2]], curves) == [0, 0, 0]
+}
+
+test "there may be no policies, or no payouts" {
+  expect stand_in_of_each([], []) == []
+  expect stand_in_of_each([[0, 1]], curves_of([projection_of([[], []])])) == [0, 0]
+}
+
+type Group = red | green | blue
+data Drawn { group: Group, first: [Cents; 2], second: [Cents; 2] }
+type Portfolio = List<Drawn> where 1 <= it.size <= 8
+
+// The search works in floats, and exact errors are rounded to a billionth.
+const slack = 2
+
+test "by the exact measure, exchanging does no harm and leaves no exchange that helps" (
+  drawn: Portfolio,
+) {
+  projections = [
+    projection_of(drawn.map(policy => copy policy.first[..])),
+    projection_of(drawn.map(policy => copy policy.second[..])),
+  ]
+  curves = curves_of(projections)
+  var clusters = List<Members>()
+  for _, members in List.filled_by(drawn.size, at => Size(at)).group_by(at => drawn[at].group) {
+    clusters.push(members)
+  }
+
+  found = stand_in_of_each(clusters, curves)
+  var typical = copy found
+  for members in clusters {
+    for candidate in members {
+      expect members.has(found[candidate])
+      typical[candidate] = most_typical(members, curves)
+      var exchanged = copy found
+      for member in members { exchanged[member] = candidate }
+      expect worst(found, projections) <= worst(exchanged, projections) + slack
+    }
+  }
+
+  expect worst(found, projections) <= worst(typical, projections) + slack
+}
+
+fn worst(stand_in_of: [Size], projections: [Projection]) -> i128 {
+  selection = selection_of(portfolio_of(stand_in_of.map(_ => :term)), stand_in_of)
+  projections.map(projection => accuracy.error(selection, projection)).max() else 0
+}
