@@ -71,3 +71,29 @@ fn weighted_total(payouts: [Payouts], stand_ins: [StandIn], year: Int) -> i128 {
   for each in stand_ins { total += i128(each.weight) * payouts[each.policy][year] }
   total
 }
+
+pub spec fn true_worst(projections: [Projection], stand_ins: [StandIn]) -> Int {
+  claim every projection in projections { true_error(projection.payouts, stand_ins) <= result }
+  claim result == 0
+    or any projection in projections { true_error(projection.payouts, stand_ins) == result }
+
+  last = projections.last() else return 0
+  max(
+    true_worst(projections[..projections.size - 1], stand_ins),
+    true_error(last.payouts, stand_ins),
+  )
+}
+
+pub fn worst_error(selection: Selection, projections: [Projection]) -> i128 {
+  require every projection in projections { projection.payouts.size == selection.stand_in_of.size }
+  claim result == true_worst(projections, selection.stand_ins)
+
+  var worst: i128 = 0
+  for at, projection in projections {
+    invariant worst == true_worst(projections[..at], selection.stand_ins)
+
+    worst = max(worst, error(selection, projection))
+  }
+
+  worst
+}

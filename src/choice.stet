@@ -1,0 +1,55 @@
+// Makes the new selection, and decides between it and the old one.
+import ./accuracy { true_error, true_worst, worst_error }
+import ./clusters
+import ./curve
+import ./exchange
+import ./forecast { Projection }
+import ./policy { Policy }
+import ./selection { Selection }
+
+pub type Choice {
+  pub readonly by_age: Selection,    // the old one
+  pub readonly by_shape: Selection,  // the new one
+  pub readonly keeps_old: Bool,
+}
+
+pub fn Choice.kept(self) -> read Selection {
+  if @keeps_old { @by_age } else { @by_shape }
+}
+
+// `count` is how many stand-ins the new selection may have.
+pub fn choose(policies: [Policy], by_age: Selection, fitting: [Projection], count: Size) -> Choice
+    uses nothing {
+  // No caller can let a held-out forecast into the choice.
+  proved require every projection in fitting { projection.forecast.purpose == :fitting }
+
+  claim result.by_age == by_age
+  claim result.by_shape.products == policies.map(policy => policy.product)
+
+  // The old selection is kept exactly when its worst error is smaller.
+  claim result.keeps_old
+    == (true_worst(fitting, by_age.stand_ins) < true_worst(fitting, result.by_shape.stand_ins))
+
+  // So on no fitting forecast is what we keep further out than either selection at its worst.
+  claim every projection in fitting {
+    error = true_error(projection.payouts, result.kept().stand_ins)
+    error <= true_worst(fitting, by_age.stand_ins)
+      and error <= true_worst(fitting, result.by_shape.stand_ins)
+  }
+
+  by_shape = select_by_shape(policies, fitting, count)
+  Choice {
+    by_age,
+    by_shape,
+    keeps_old: worst_error(by_age, fitting) < worst_error(by_shape, fitting),
+  }
+}
+
+fn select_by_shape(policies: [Policy], fitting: [Projection], count: Size) -> Selection {
+  claim result.products == policies.map(policy => policy.product)
+
+  curves = List.filled_by(policies.size, policy => curve.of_policy(fitting, policy))
+  stand_in_of = exchange.stand_in_of_each(clusters.by_shape(policies, curves, count), curves)
+  Selection.checked(policies, stand_in_of)
+    else panic("a stand-in is one of its own cluster, which has one product")
+}

@@ -1,0 +1,48 @@
+import ./forecast { Cents }
+import ./helpers { portfolio_of, projection_of, selection_of }
+import ./policy { Product }
+
+fn choice_with(by_age: [Size], fitting: [Projection], count: Size) -> Choice {
+  policies = portfolio_of(by_age.map(_ => :term))
+  choose(policies, selection_of(policies, by_age), fitting, count)
+}
+
+test "the new selection is kept if it fits better" {
+  choice = choice_with([0, 0, 0], [projection_of([[10], [20], [30]])], 1)
+  expect not choice.keeps_old and choice.kept().stand_in_of == [1, 1, 1]
+}
+
+test "the old selection is kept if it fits better" {
+  choice = choice_with([0, 0, 2], [projection_of([[10], [10], [70]])], 1)
+  expect choice.keeps_old and choice.kept().stand_in_of == [0, 0, 2]
+}
+
+test "a tie goes to the new selection" {
+  choice = choice_with([1, 1], [projection_of([[10], [10]])], 1)
+  expect not choice.keeps_old and choice.kept().stand_in_of == [0, 0]
+}
+
+test "the worst error decides, and not the average" {
+  // The old errors are 0% and 40%, and the new ones are 30% and 30%.
+  fitting = [projection_of([[100], [70], [130]]), projection_of([[60], [70], [170]], :long_lives)]
+  expect not choice_with([0, 0, 0], fitting, 1).keeps_old
+}
+
+test "any portfolio gets a selection that's sound and no larger than was asked" (
+  drawn: List<(Product, [Cents; 2])>,
+  extra: u8,
+) {
+  policies = portfolio_of(drawn.map(policy => policy.0))
+  count = Product.all.size + Int(extra)
+  selection =
+    select_by_shape(policies, [projection_of(drawn.map(policy => copy policy.1[..]))], count)
+  expect selection.stand_ins.size <= count
+}
+
+test "with a stand-in to spare for each policy, there's no error" (
+  drawn: List<(Product, [u16; 2])>,
+) {
+  policies = portfolio_of(drawn.map(policy => policy.0))
+  fitting = [projection_of(drawn.map(policy => policy.1.map(cents => Cents(cents))))]
+  expect worst_error(select_by_shape(policies, fitting, policies.size), fitting) == 0
+}
