@@ -18,7 +18,7 @@ pub fn Choice.kept(self) -> read Selection {
 }
 
 // `count` is how many stand-ins the new selection may have.
-pub fn choose(policies: [Policy], by_age: Selection, fitting: [Projection], count: Size) -> Choice
+pub fn choose(policies: [Policy], by_age: Selection, fitting: [Projection], count: Int) -> Choice
     uses nothing {
   // No caller can let a held-out forecast into the choice.
   proved require every projection in fitting { projection.forecast.purpose == :fitting }
@@ -45,7 +45,7 @@ pub fn choose(policies: [Policy], by_age: Selection, fitting: [Projection], coun
   }
 }
 
-fn select_by_shape(policies: [Policy], fitting: [Projection], count: Size) -> Selection {
+fn select_by_shape(policies: [Policy], fitting: [Projection], count: Int) -> Selection {
   claim result.products == policies.map(policy => policy.product)
 
   curves = List.filled_by(policies.size, policy => curve.of_policy(fitting, policy))

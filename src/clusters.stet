@@ -19,7 +19,7 @@ const max_rounds = 20
 
 // Returns `count` clusters, or fewer if each already holds policies that pay alike. Products are
 // never mixed, so there's a cluster for each even if `count` is lower. `curves` is by policy.
-pub fn by_shape(policies: [Policy], curves: [Curve], count: Size) -> List<Members> {
+pub fn by_shape(policies: [Policy], curves: [Curve], count: Int) -> List<Members> {
   require curves.size == policies.size
 
   shapes = curves.map(payouts => shape_of(payouts))

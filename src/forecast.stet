@@ -49,3 +49,8 @@ pub data Projection {
   forecast: Forecast,
   payouts: List<Payouts>,  // by policy
 }
+
+test "no held-out forecast is a fitting one under another name" {
+  forecast = each(Forecast.all)
+  expect Forecast.all.count(other => other.basis() == forecast.basis()) == 1
+}

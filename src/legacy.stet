@@ -1,12 +1,12 @@
 // The way into the old Python module, legacy/model_points.py. legacy.py answers the port.
 import glue
-import ./forecast { Basis, Forecast, Payouts, Projection, years }
+import ./forecast { Basis, Forecast, Payouts, Projection, Purpose, years }
 import ./policy { Policy }
 import ./selection { Selection }
 
 // The calls have no `within`, since the command has nothing else to do while Python works.
 pub port Legacy {
-  make_up_policies(count: Size, seed: u64) readonly -> List<Policy> fails glue.LibraryError
+  make_up_policies(count: Int, seed: u64) readonly -> List<Policy> fails glue.LibraryError
 
   // Returns each policy's payouts.
   project(policies: [Policy], basis: Basis, year_count: Size) readonly -> List<Payouts>
@@ -21,13 +21,13 @@ pub table WrongAnswer | message: LogLine {
   unsound_selection   | "didn't give each policy a stand-in of its own product"
 }
 
-pub fn made_up_portfolio(count: Size, seed: u64) -> List<Policy> {
+pub fn made_up_portfolio(count: Int, seed: u64) -> List<Policy> {
   policies = Legacy.make_up_policies(count, seed)
   if policies.size != count { fail WrongAnswer.wrong_count }
   policies
 }
 
-pub fn project(policies: [Policy], forecast: Forecast) -> Projection {
+fn project(policies: [Policy], forecast: Forecast) -> Projection {
   claim if succeeds {
     result.forecast == forecast and result.payouts.size == policies.size
   }
@@ -37,7 +37,25 @@ pub fn project(policies: [Policy], forecast: Forecast) -> Projection {
   Projection { forecast, payouts }
 }
 
+// Projects the portfolio under each forecast that has this purpose.
+pub fn project_all(policies: [Policy], purpose: Purpose) -> List<Projection> {
+  claim if succeeds {
+    result.map(projection => projection.forecast)
+      == Forecast.all.filter(forecast => forecast.purpose == purpose)
+  }
+
+  claim if succeeds {
+    every projection in result { projection.forecast.purpose == purpose }
+  }
+
+  Forecast.all
+    .filter(forecast => forecast.purpose == purpose)
+    .map(forecast => project(policies, forecast))
+}
+
 pub fn age_band_selection(policies: [Policy]) -> Selection {
+  claim if succeeds { result.products == policies.map(policy => policy.product) }
+
   Selection.checked(policies, Legacy.group_by_age_band(policies))
     else fail WrongAnswer.unsound_selection
 }

@@ -1,18 +1,97 @@
-// These tests run the real main, with the real Python module.
+// These tests run the real main, with the real Python module unless they name a fake.
 import system { FakeDisk, FakeEnv, FakeLog, FakeStdout }
+import ./forecast { Basis, Forecast, Payouts }
+import ./helpers { portfolio_of, projection_of }
+import ./legacy { Legacy }
+import ./policy { Policy }
 
 with Env = FakeEnv.new(),
   Fs, Disk = FakeDisk.new(),
   Log = FakeLog.new(),
   Stdout, Console = FakeStdout.new()
 
-test "the old selection is printed" {
+test "the new selection has as many stand-ins as the old, and beats it on made-up policies" {
   Env.arguments = ["--policies", "300"]
   expect main() == 0
   expect Stdout.out.starts_with("Old selection, by age band: 23 stand-ins for 300 policies\n")
+  expect Stdout.out.contains("\nNew selection, by payout shape: 23 stand-ins for 300 policies\n")
+  expect Stdout.out.contains("\nKept the new selection")
+}
+
+test "the old selection is kept when the new one has too few stand-ins to match it" {
+  Env.arguments = ["--policies", "20", "--stand-ins", "3"]
+  expect main() == 0
+  expect Stdout.out.contains("\nNew selection, by payout shape: 3 stand-ins for 20 policies\n")
+  expect Stdout.out.contains("\nKept the old selection")
 }
 
 test "a portfolio needs a policy" {
   Env.arguments = ["--policies", "0"]
   expect main() == 2 and Stdout.out == ""
+}
+
+test "each product needs a stand-in" {
+  Env.arguments = ["--policies", "50", "--stand-ins", "2"]
+  expect main() == 2 and Stdout.out == ""
+  expect Log.lines == ["standins: --stand-ins must be at least 3, one for each product"]
+}
+
+test "a wrong answer from Python ends the run" {
+  Env.arguments = ["--policies", "2"]
+  Legacy.group_by_age_band.answer_next([0, 2])
+  expect main() == 1 and Stdout.out == ""
+  expect Log.lines
+    == ["standins: the Python module didn't give each policy a stand-in of its own product"]
+}
+
+// Three policies, of which the second is typical in the fitting forecasts. The first, which is the
+// old stand-in, is typical in the held-out ones.
+type Misleading {}
+
+Misleading is Legacy {
+  fn make_up_policies(self, _count: Int, _seed: u64) -> List<Policy> {
+    portfolio_of([:term, :term, :term])
+  }
+
+  fn project(self, _policies: [Policy], basis: Basis, _year_count: Size) -> List<Payouts> {
+    is_fitting = Forecast.all.any(each => each.basis() == basis and each.purpose == :fitting)
+    projection_of(if is_fitting { [[10], [20], [30]] } else { [[50], [0], [100]] }).payouts
+  }
+
+  fn group_by_age_band(self, _policies: [Policy]) -> List<Size> { [0, 0, 0] }
+}
+
+test "held-out errors are printed, and change nothing" with Legacy = Misleading {} {
+  Env.arguments = ["--policies", "3"]
+  expect main() == 0
+  expect Stdout.out == """
+    Old selection, by age band: 1 stand-in for 3 policies
+    policy  product  age  smoker  amount  term  weight
+    P0      term      40  no       1,000    10       3
+
+    New selection, by payout shape: 1 stand-in for 3 policies
+    policy  product  age  smoker  amount  term  weight
+    P1      term      40  no       1,000    10       3
+
+    Errors on the fitting forecasts
+    forecast           old    new
+    central         50.00%  0.00%
+    short lives     50.00%  0.00%
+    long lives      50.00%  0.00%
+    many lapses     50.00%  0.00%
+    high inflation  50.00%  0.00%
+    worst           50.00%  0.00%
+
+    Errors on the held-out forecasts, which weren't used for choosing
+    forecast        old      new
+    pandemic      0.00%  100.00%
+    breakthrough  0.00%  100.00%
+    few lapses    0.00%  100.00%
+    deflation     0.00%  100.00%
+    stagflation   0.00%  100.00%
+    worst         0.00%  100.00%
+
+    Kept the new selection: the old one's worst error on the fitting forecasts isn't smaller.
+
+    """
 }

@@ -1,11 +1,42 @@
 // Lays out what the command prints.
 import unicode
+import ./accuracy { error, whole, worst_error }
+import ./choice { Choice }
+import ./forecast { Projection }
 import ./policy { Policy }
 import ./selection { Selection }
 
-pub fn stand_in_table(title: Str, policies: [Policy], selection: Selection) -> Text {
+pub fn summary(
+  policies: [Policy],
+  choice: Choice,
+  fitting: [Projection],
+  held_out: [Projection],
+) -> Text {
+  verdict = if choice.keeps_old {
+    "Kept the old selection: its worst error on the fitting forecasts is smaller.\n"
+  } else {
+    "Kept the new selection: the old one's worst error on the fitting forecasts isn't smaller.\n"
+  }
+
+  sections = [
+    stand_in_table("Old selection, by age band", policies, choice.by_age),
+    stand_in_table("New selection, by payout shape", policies, choice.by_shape),
+    error_table("Errors on the fitting forecasts", choice, fitting),
+    error_table(
+      "Errors on the held-out forecasts, which weren't used for choosing",
+      choice,
+      held_out,
+    ),
+    verdict,
+  ]
+  sections.join("\n")
+}
+
+fn stand_in_table(title: Str, policies: [Policy], selection: Selection) -> Text {
   var rows: List<List<Text>> = [["policy", "product", "age", "smoker", "amount", "term", "weight"]]
-  for stand_in in selection.stand_ins {
+  for stand_in in selection.stand_ins.sorted_by(
+    listed => (Int(policies[listed.policy].product), policies[listed.policy].age)
+  ) {
     policy = policies[stand_in.policy]
     rows.push([
       policy.id,
@@ -21,4 +52,36 @@ pub fn stand_in_table(title: Str, policies: [Policy], selection: Selection) -> T
   stand_ins = selection.stand_ins.size.with_noun("stand-in", "stand-ins")
   heading = "{title}: {stand_ins} for {policies.size.with_noun("policy", "policies")}\n"
   heading + unicode.format_table(rows, [:left, :left, :right, :left, :right, :right, :right])
+}
+
+fn error_table(title: Str, choice: Choice, projections: [Projection]) -> Text {
+  var rows: List<List<Text>> = [["forecast", "old", "new"]]
+  for projection in projections {
+    rows.push([
+      projection.forecast.name.replace("_", " "),
+      percent(error(choice.by_age, projection)),
+      percent(error(choice.by_shape, projection)),
+    ])
+  }
+
+  rows.push([
+    "worst",
+    percent(worst_error(choice.by_age, projections)),
+    percent(worst_error(choice.by_shape, projections)),
+  ])
+  "{title}\n" + unicode.format_table(rows, [:left, :right, :right])
+}
+
+// Rounds up, so that an error never looks smaller than it is, and 0.00% means an exact match.
+fn percent(billionths: i128) -> Text {
+  hundredths = (billionths * 10_000 + whole - 1) / whole
+  "{hundredths / 100}.{Int(hundredths % 100).zero_pad(2)}%"
+}
+
+test percent {
+  0             => "0.00%"
+  1             => "0.01%"
+  70_500_000    => "7.05%"
+  70_500_001    => "7.06%"
+  2_500_000_000 => "250.00%"
 }
