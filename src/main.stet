@@ -1,32 +1,50 @@
-// standins [OPTIONS]
+// standins [OPTIONS] [FILE]
 //
 // Reads the command line, asks the other modules for both selections, and prints the report.
 import cli
 import glue
 import io
+import system
 import ./choice
 import ./legacy
+import ./policy { Policy }
+import ./portfolio
 import ./report
 
 type Count = Int where it >= 1
 
 // Picks a few weighted policies that reproduce a portfolio's projected payouts.
 data Options {
-  policies: Count = 2000,  // how many policies to make up
-  seed: u64 = 1,           // which made-up portfolio to use
-  stand_ins: Count?,       // the most that the new selection may have, if not as many as the old
+  file: cli.File?,    // a CSV of id, product, age, smoker, amount and term
+  policies: Count?,   // with no FILE, how many policies to make up, if not 2000
+  seed: u64?,         // with no FILE, which made-up portfolio to use, if not 1
+  stand_ins: Count?,  // the most that the new selection may have, if not as many as the old
 }
+  where file is none or (policies is none and seed is none),
+    "--policies and --seed don't go with a FILE"
 
 Options is cli.Cli {
-  policies as "--policies N", seed as "--seed N", stand_ins as "--stand-ins N"
+  file as "FILE", policies as "--policies N", seed as "--seed N", stand_ins as "--stand-ins N"
 }
 
-type TooFewStandIns { products: Size }
+type BadInput { message: Text }
+
+fn read_portfolio(file: cli.File) -> List<Policy> {
+  text = io.read_text(file.path()) catch e { fail BadInput { message: "{e.unquoted()}" } }
+  portfolio.parse(text) catch e { fail BadInput { message: "{file}: {e}" } }
+}
 
 fn run(options: Options) -> Text {
-  policies = legacy.made_up_portfolio(options.policies, options.seed)
+  policies = if options.file is some(file) {
+    read_portfolio(file)
+  } else {
+    legacy.made_up_portfolio(options.policies else 2000, options.seed else 1)
+  }
+
   products = Set.of(policies.map(policy => policy.product)).size
-  if options.stand_ins is some(asked) and asked < products { fail TooFewStandIns { products } }
+  if options.stand_ins is some(asked) and asked < products {
+    fail BadInput { message: "--stand-ins must be at least {products}, one for each product" }
+  }
 
   by_age = legacy.age_band_selection(policies)
   fitting = legacy.project_all(policies, :fitting)
@@ -38,10 +56,7 @@ fn main() -> u8 {
   options = cli.read<Options>("standins") catch e { return cli.report(e) }
   output = run(options) catch e {
     return match e {
-      TooFewStandIns(needed) => io.report(
-        2,
-        "standins: --stand-ins must be at least {needed.products}, one for each product",
-      )
+      BadInput(bad) => io.report(2, "standins: {system.unquoted_line(bad.message)}")
       legacy.WrongAnswer(answer) => io.report(1, "standins: the Python module {answer.message}")
       glue.LibraryError(failure) => io.report(1, "standins: the Python module failed: {failure}")
     }

@@ -44,6 +44,34 @@ test "a wrong answer from Python ends the run" {
     == ["standins: the Python module didn't give each policy a stand-in of its own product"]
 }
 
+const header = "id,product,age,smoker,amount,term\n"
+
+test "a portfolio can come from a file" {
+  Fs.files["in"] = concat([header, "b,annuity,70,no,50,1\na,term,40,yes,1000,10\n"])
+  Env.arguments = ["in"]
+  expect main() == 0
+  expect Stdout.out.contains("\na       term      40  yes      1,000    10       1\n")
+}
+
+test "a file that's missing or wrong is refused" {
+  Fs.files["twice"] = concat([header, "a,term,40,no,1000,10\na,term,40,no,1000,10\n"])
+  Fs.files["old"] = concat([header, "a,term,121,no,1000,10\n"])
+  (name, message) = each(
+    ("missing", "no such file"),
+    ("twice", "line 3: the id a is already taken"),
+    ("old", "line 2"),
+  )
+  Env.arguments = [name]
+  expect main() == 2 and Stdout.out == ""
+  expect Log.lines.size == 1 and Log.lines[0].contains(message)
+}
+
+test "a file can't be mixed with options that make policies up" {
+  Fs.files["in"] = concat([header, "a,term,40,no,1000,10\n"])
+  Env.arguments = ["in", each("--policies", "--seed"), "5"]
+  expect main() == 2 and Stdout.out == ""
+}
+
 // Three policies, of which the second is typical in the fitting forecasts. The first, which is the
 // old stand-in, is typical in the held-out ones.
 type Misleading {}

@@ -1,5 +1,6 @@
 // What the program knows about an insurance policy. A portfolio is a list of these, and other
 // modules refer to a policy by its position in that list.
+import csv
 
 pub type Product =
   | term       // pays the amount on a death within the term
@@ -23,3 +24,5 @@ pub data Policy {
   amount: Amount,
   term: Term,  // the years that are left
 }
+
+Policy is csv.Csv

@@ -1,0 +1,28 @@
+const header = "id,product,age,smoker,amount,term\n"
+
+test "columns are found by name, and spare columns, spaces and blank rows are ignored" {
+  text = "term,id,agent,product,age,smoker,amount\r\n20, A 1 ,Bo,annuity,61,yes,5000\r\n,,,,,,\r\n"
+  expect parse(text)
+    == [Policy { id: "A 1", product: :annuity, age: 61, smoker: true, amount: 5000, term: 20 }]
+}
+
+test "a row that isn't a policy is refused, by its line" {
+  row = each(
+    " ,term,40,no,1000,10",
+    "b,motor,40,no,1000,10",
+    "b,term,-1,no,1000,10",
+    "b,term,121,no,1000,10",
+    "b,term,40,maybe,1000,10",
+    "b,term,40,no,0,10",
+    "b,term,40,no,1000000001,10",
+    "b,term,40,no,1000,0",
+    "b,term,40,no,1000,121",
+  )
+  expect parse("{header}a,term,40,no,1000,10\n{row}\n") fails csv.RecordError { line: 3, .. }
+}
+
+test "a repeated id is refused" {
+  expect parse("{header}a,term,40,no,1000,10\na ,annuity,70,no,50,1\n") fails :repeated_id("a", 3)
+}
+
+test "a portfolio needs a policy" { expect parse(each("", header)) fails :empty }
