@@ -19,6 +19,7 @@ data Options {
   policies: Count?,   // with no FILE, how many policies to make up, if not 2000
   seed: u64?,         // with no FILE, which made-up portfolio to use, if not 1
   stand_ins: Count?,  // the most that the new selection may have, if not as many as the old
+  members: Bool,      // also list every policy with its stand-ins
 }
   where file is none or (policies is none and seed is none),
     "--policies and --seed don't go with a FILE"
@@ -49,7 +50,8 @@ fn run(options: Options) -> Text {
   by_age = legacy.age_band_selection(policies)
   fitting = legacy.project_all(policies, :fitting)
   decided = choice.choose(policies, by_age, fitting, options.stand_ins else by_age.stand_ins.size)
-  report.summary(policies, decided, fitting, legacy.project_all(policies, :held_out))
+  summary = report.summary(policies, decided, fitting, legacy.project_all(policies, :held_out))
+  if options.members { "{report.member_table(policies, decided)}\n{summary}" } else { summary }
 }
 
 fn main() -> u8 {

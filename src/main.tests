@@ -123,3 +123,17 @@ test "held-out errors are printed, and change nothing" with Legacy = Misleading 
 
     """
 }
+
+test "--members lists each policy's stand-ins first" with Legacy = Misleading {} {
+  Env.arguments = ["--policies", "3", "--members"]
+  expect main() == 0
+  expect Stdout.out.starts_with("""
+    Each policy's stand-ins
+    policy  old  new
+    P0      P0   P1
+    P1      P0   P1
+    P2      P0   P1
+
+    Old selection
+    """)
+}

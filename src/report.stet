@@ -32,6 +32,19 @@ pub fn summary(
   sections.join("\n")
 }
 
+pub fn member_table(policies: [Policy], choice: Choice) -> Text {
+  var rows: List<List<Text>> = [["policy", "old", "new"]]
+  for at, policy in policies {
+    rows.push([
+      policy.id,
+      policies[choice.by_age.stand_in_of[at]].id,
+      policies[choice.by_shape.stand_in_of[at]].id,
+    ])
+  }
+
+  "Each policy's stand-ins\n" + unicode.format_table(rows, [])
+}
+
 fn stand_in_table(title: Str, policies: [Policy], selection: Selection) -> Text {
   var rows: List<List<Text>> = [["policy", "product", "age", "smoker", "amount", "term", "weight"]]
   for stand_in in selection.stand_ins.sorted_by(
