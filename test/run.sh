@@ -4,3 +4,17 @@ set -eu
 
 "$PROGRAM" > out
 grep -qx 'Old selection, by age band: 23 stand-ins for 2,000 policies' out
+grep -q '^Kept the new selection' out
+
+# A second run prints the same, and another seed doesn't.
+"$PROGRAM" | cmp - out
+if "$PROGRAM" --seed 2 | cmp -s - out; then exit 1; fi
+
+code=0
+"$PROGRAM" missing.csv 2> err || code=$?
+test "$code" = 2
+grep -q 'no such file' err
+
+code=0
+"$PROGRAM" --policies 10 > /dev/full 2> err || code=$?
+test "$code" = 3
