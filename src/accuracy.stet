@@ -20,6 +20,11 @@ pub spec fn paid_before(payouts: [Payouts], year: Int) -> Int {
 
 // The gaps before a year, added up without their signs.
 pub spec fn missed_before(payouts: [Payouts], stand_ins: [StandIn], year: Int) -> Int {
+  claim result >= 0
+  claim every earlier in 0..year {
+    (estimate_for(payouts, stand_ins, earlier) - paid_in(payouts, earlier)).abs() <= result
+  }
+
   if year <= 0 { return 0 }
   gap = estimate_for(payouts, stand_ins, year - 1) - paid_in(payouts, year - 1)
   missed_before(payouts, stand_ins, year - 1) + gap.abs()
@@ -52,6 +57,15 @@ pub fn error(selection: Selection, projection: Projection) -> i128 {
 
   // If the portfolio pays nothing, neither do its stand-ins.
   if paid == 0 { 0 } else { (missed * whole + paid - 1) / paid }
+}
+
+// No gap can hide: if the portfolio pays anything, a cent too much or too little in any year is an
+// error.
+pub proof fn no_gap_is_hidden(payouts: [Payouts], stand_ins: [StandIn], year: Int) {
+  require 0 <= year < years, paid_before(payouts, years) > 0
+  claim if estimate_for(payouts, stand_ins, year) != paid_in(payouts, year) {
+    true_error(payouts, stand_ins) > 0
+  }
 }
 
 fn actual_total(payouts: [Payouts], year: Int) -> i128 {
