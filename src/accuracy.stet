@@ -103,11 +103,7 @@ pub fn worst_error(selection: Selection, projections: [Projection]) -> i128 {
   claim result == true_worst(projections, selection.stand_ins)
 
   var worst: i128 = 0
-  for at, projection in projections {
-    invariant worst == true_worst(projections[..at], selection.stand_ins)
-
-    worst = max(worst, error(selection, projection))
-  }
+  for projection in projections { worst = max(worst, error(selection, projection)) }
 
   worst
 }

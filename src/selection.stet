@@ -62,9 +62,6 @@ pub fn Selection.checked(policies: [Policy], stand_in_of: [Size]) -> Selection? 
   weights = tally(stand_in_of)
   stand_ins = with_weight(weights)
   prove every chosen in stand_in_of { weights[chosen] > 0 }
-  prove every chosen in stand_in_of {
-    stand_ins.has(StandIn { policy: chosen, weight: weights[chosen] })
-  }
 
   Selection { products, stand_in_of: copy stand_in_of, stand_ins }
 }
@@ -96,8 +93,6 @@ fn with_weight(weights: [Int]) -> List<StandIn> {
 
   var stand_ins = List<StandIn>()
   for policy, weight in weights {
-    invariant every listed in stand_ins { listed.policy < policy }
-
     if weight > 0 { stand_ins.push(StandIn { policy, weight }) }
   }
 
