@@ -12,3 +12,13 @@
 4. The old selection is kept if its worst error on the fitting forecasts is smaller. So we never end up with a worse fit than we had.
 5. The held-out forecasts play no part in choosing.
 6. The error that's printed is the one we'd get by running those stand-ins with those weights.
+
+## Other rules
+- The worst errors are compared in billionths, rounded up, and a tie goes to the new selection.
+- Rule 4 holds even if `--stand-ins` asks for fewer than the old selection has, so the kept one may be larger than was asked.
+- `--stand-ins` is refused if it's below the number of products in the portfolio. The new selection has fewer than it asks for if more would only separate policies that pay alike.
+- A stand-in represents itself.
+- A printed error is rounded up to a hundredth of a percent. A portfolio that pays nothing has an error of 0.
+- A policy's payout in a year is rounded to a cent. Payouts aren't discounted, and those after the 50th year are left out.
+- The same policies in the same order always give the same report.
+- A file with no policies is refused. Other columns, blank rows and spaces around a cell are ignored.
