@@ -1,6 +1,6 @@
 // These tests run the real main, with the real Python module unless they name a fake.
 import system { FakeDisk, FakeEnv, FakeLog, FakeStdout }
-import ./forecast { Basis, Forecast, Payouts }
+import ./forecast { Basis, Cents, Forecast, Payouts }
 import ./helpers { portfolio_of, projection_of }
 import ./legacy { Legacy }
 import ./policy { Policy }
@@ -136,4 +136,49 @@ test "--members lists each policy's stand-ins first" with Legacy = Misleading {}
 
     Old selection
     """)
+}
+
+// Three policies that pay alike under every forecast but one.
+type OneTells { forecast: Forecast, rows: List<List<Cents>>, by_age: List<Size> }
+
+OneTells is Legacy {
+  fn make_up_policies(self, _count: Int, _seed: u64) -> List<Policy> {
+    portfolio_of([:term, :term, :term])
+  }
+
+  fn project(self, _policies: [Policy], basis: Basis, _year_count: Size) -> List<Payouts> {
+    projection_of(if basis == @forecast.basis() { @rows } else { [[10], [10], [10]] }).payouts
+  }
+
+  fn group_by_age_band(self, _policies: [Policy]) -> List<Size> { @by_age }
+}
+
+const fitting_forecasts: List<Forecast> = [
+  :central,
+  :short_lives,
+  :long_lives,
+  :many_lapses,
+  :high_inflation,
+]
+
+test "any one fitting forecast can decide the new stand-in, and no held-out one can" {
+  forecast = each(Forecast.all)
+  Env.arguments = ["--policies", "3", "--members"]
+  with Legacy = OneTells { forecast, rows: [[10], [20], [30]], by_age: [2, 2, 2] } {
+    expect main() == 0
+  }
+
+  stand_in = if fitting_forecasts.has(forecast) { "P1" } else { "P0" }
+  expect Stdout.out.contains("\nP2      P2   {stand_in}\n")
+}
+
+test "any one fitting forecast can keep the old selection, and no held-out one can" {
+  forecast = each(Forecast.all)
+  Env.arguments = ["--policies", "3", "--stand-ins", "1"]
+  with Legacy = OneTells { forecast, rows: [[10], [10], [70]], by_age: [0, 0, 2] } {
+    expect main() == 0
+  }
+
+  kept = if fitting_forecasts.has(forecast) { "old" } else { "new" }
+  expect Stdout.out.contains("\nKept the {kept} selection")
 }
