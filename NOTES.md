@@ -19,6 +19,8 @@
 - `--stand-ins` is refused if it's below the number of products in the portfolio. The new selection has fewer than it asks for if more would only separate policies that pay alike.
 - A stand-in represents itself.
 - A printed error is rounded up to a hundredth of a percent. A portfolio that pays nothing has an error of 0.
+- The chance of dying in a year is 0.0005 + 0.00003 × 1.1^age, times the forecast's mortality, and doubled for a smoker. It falls by the forecast's improvement in every year after the first, and the shock raises it in the first two years only. It's never above 1, and it's 1 at age 120.
+- In a year, deaths come first, then payments to survivors, then lapses. A lapse pays nothing, and annuities don't lapse. Endowments and annuities grow with inflation from the second year, and term cover stays level.
 - A policy's payout in a year is rounded to a cent. Payouts aren't discounted, and those after the 50th year are left out.
 - The same policies in the same order always give the same report.
 - A file with no policies is refused. Other columns, blank rows and spaces around a cell are ignored.

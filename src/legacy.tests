@@ -34,6 +34,77 @@ test "each product pays what its terms say" {
   expect payouts_of(Policy { ..term, product: :annuity }, :central)[..2] == [0, 1_016_096]
 }
 
+// A plain model of the projection that NOTES.md describes. It shares nothing with the module, and
+// reads a forecast's columns and not its `basis`, so that it checks the way to Python too.
+fn chance_of_dying(policy: Policy, forecast: Forecast, year: Int) -> F64 {
+  age = policy.age + year
+  if age >= 120 { return 1.0 }
+
+  standard = 0.0005 + 0.00003 * F64(1.1).powi(age)
+  smoking = if policy.smoker { 2.0 } else { 1.0 }
+  shock = if year is 0 | 1 { 1.0 + forecast.shock } else { 1.0 }
+  improved = (1.0 - forecast.improvement).powi(year)
+  min(standard * smoking * forecast.mortality * shock * improved, 1.0)
+}
+
+fn modeled_cents(policy: Policy, forecast: Forecast) -> List<F64> {
+  // The chance of being alive at the start of each year.
+  var alive: List<F64> = [1.0]
+  for year in 0..50 {
+    alive.push(alive[year] * (1.0 - chance_of_dying(policy, forecast, year)))
+  }
+
+  List.filled_by(50, year => {
+    dies = alive[year] - alive[year + 1]
+    not_lapsed = (1.0 - forecast.lapse).powi(year)
+    prices = (1.0 + forecast.inflation).powi(year)
+    last = policy.term - 1
+    share = match policy.product {
+      :term if year <= last => dies * not_lapsed
+      :endowment if year < last => dies * not_lapsed * prices
+      :endowment if year == last => alive[year] * not_lapsed * prices
+      :annuity if year >= last => alive[year + 1] * prices
+      else => 0.0
+    }
+
+    100.0 * F64(policy.amount) * share
+  })
+}
+
+// Half a cent for rounding, and a tenth for the last digits of a float in the largest payouts.
+const leeway = 0.6
+
+fn expect_modeled_payouts(policies: [Policy], forecast: Forecast) {
+  payouts = project(policies, forecast).payouts
+  for at, policy in policies {
+    expected = modeled_cents(policy, forecast)
+    expect payouts[at].size == expected.size
+    for year, cents in expected { expect (F64(payouts[at][year]) - cents).abs() <= leeway }
+  }
+}
+
+test "any portfolio's payouts are the model's, in every year" (
+  policies: List<Policy>,
+  forecast: Forecast,
+) {
+  expect_modeled_payouts(policies, forecast)
+}
+
+test "so are those at the ends of each range, in every forecast" {
+  var policies = List<Policy>()
+  for product in Product.all {
+    for age in [0, 40, 70, 71, 100, 119, 120] {
+      for term in [1, 2, 3, 49, 50, 51, 120] {
+        for smoker in [false, true] {
+          policies.push(Policy { id: "a", product, age, smoker, amount: 1_000_000_000, term })
+        }
+      }
+    }
+  }
+
+  expect_modeled_payouts(policies, each(Forecast.all))
+}
+
 test "nobody outlives the mortality table" {
   oldest = Policy { id: "a", product: :term, age: 120, smoker: false, amount: 7, term: 120 }
   expect payouts_of(oldest, :long_lives)[0] == 700 and payouts_of(oldest, :long_lives).sum() == 700
