@@ -1,5 +1,8 @@
 #!/usr/bin/env python3
-"""Audits the built program's report as an actuary would, from the printed text and the old module alone."""
+"""Audits the built program's report as an actuary would, from the printed text and the rules in NOTES.md.
+
+It only takes made-up policies from the old module. The payouts and the age bands are worked out here.
+"""
 
 import csv
 import math
@@ -7,13 +10,16 @@ import os
 import random
 import subprocess
 import sys
-from collections import Counter
+from collections import Counter, namedtuple
 from fractions import Fraction
+from functools import cache
 from pathlib import Path
 
 sys.dont_write_bytecode = True
 sys.path.insert(0, str(Path(__file__).resolve().parent.parent / "legacy"))
-from model_points import Basis, Policy, make_up_policies, project
+from model_points import Policy, make_up_policies
+
+Basis = namedtuple("Basis", "mortality improvement shock lapse inflation")
 
 YEARS = 50
 FITTING = {
@@ -32,11 +38,16 @@ HELD_OUT = {
 }
 
 
-def run(policies, options):
-    """Returns the report's sections, each as a list of lines."""
+def saved(policies):
+    """Returns the name of a file that holds the policies."""
     with open("portfolio.csv", "w", newline="") as file:
         csv.writer(file).writerows([Policy._fields, *policies])
-    command = [os.environ["PROGRAM"], "portfolio.csv", "--members", *options]
+    return "portfolio.csv"
+
+
+def run(*arguments):
+    """Returns the report's sections, each as a list of lines."""
+    command = [os.environ["PROGRAM"], "--members", *arguments]
     return [section.splitlines() for section in subprocess.check_output(command, text=True).split("\n\n")]
 
 
@@ -56,8 +67,52 @@ def checked_weights(policies, table, stand_in_ids):
     return weights
 
 
+def check_age_bands(policies, stand_in_ids):
+    bands = {}
+    for policy, name in zip(policies, stand_in_ids):
+        bands.setdefault((policy.product, policy.age // 5), {})[policy] = name
+    for band in bands.values():
+        average = Fraction(sum(policy.amount for policy in band), len(band))
+        assert set(band.values()) == {min(band, key=lambda policy: abs(policy.amount - average)).id}, band
+
+
+@cache
+def chances_alive(age, smoker, basis):
+    """Returns the chance of being alive at the start of each year, and at the end of the last."""
+    alive = [1.0]
+    for year in range(YEARS):
+        standard = 0.0005 + 0.00003 * 1.1 ** (age + year)
+        loading = basis.mortality * (2 if smoker else 1) * (1 + basis.shock if year in (0, 1) else 1)
+        dies = 1 if age + year >= 120 else min(standard * loading * (1 - basis.improvement) ** year, 1)
+        alive.append(alive[-1] * (1 - dies))
+    return alive
+
+
+@cache
+def shares_paid(product, age, smoker, term, basis):
+    """Returns the share of its amount that a policy is expected to pay in each year."""
+    alive, last = chances_alive(age, smoker, basis), term - 1
+
+    def share(year):
+        prices, not_lapsed = (1 + basis.inflation) ** year, (1 - basis.lapse) ** year
+        if product == "annuity":
+            return alive[year + 1] * prices if year >= last else 0
+        if year > last:
+            return 0
+        if product == "term":
+            return (alive[year] - alive[year + 1]) * not_lapsed
+        return (alive[year] if year == last else alive[year] - alive[year + 1]) * not_lapsed * prices
+
+    return [share(year) for year in range(YEARS)]
+
+
+def yearly_cents(policy, basis):
+    shares = shares_paid(policy.product, policy.age, policy.smoker, policy.term, basis)
+    return [round(100 * policy.amount * share) for share in shares]
+
+
 def yearly_totals(weights, basis):
-    rows = [[weight * round(100 * paid) for paid in project(policy, basis, YEARS)] for policy, weight in weights.items()]
+    rows = [[weight * cents for cents in yearly_cents(policy, basis)] for policy, weight in weights.items()]
     return [sum(year) for year in zip(*rows)]
 
 
@@ -77,10 +132,11 @@ def checked_worst_errors(policies, selections, table, forecasts):
 
 def audit(policies, *options):
     """Returns which selection was kept, and both worst held-out errors."""
-    members, old, new, fitting, held_out, [verdict] = run(policies, options)
+    members, old, new, fitting, held_out, [verdict] = run(saved(policies), *options)
     ids, old_ids, new_ids = zip(*(line.split() for line in members[2:]))
     assert list(ids) == [policy.id for policy in policies]
     selections = [checked_weights(policies, old, old_ids), checked_weights(policies, new, new_ids)]
+    check_age_bands(policies, old_ids)
 
     old_worst, new_worst = checked_worst_errors(policies, selections, fitting, FITTING)
     kept = "old" if old_worst < new_worst else "new"
@@ -104,3 +160,7 @@ assert audit(make_up_policies(200, 2), "--stand-ins", "200")[2] == 0
 assert audit([Policy("never-pays", "annuity", 120, False, 1, 1)]) == ("new", 0, 0)
 for seed in range(8):
     audit(odd_policies(2**seed, seed))
+
+# The policies that the program makes up for itself get the same report as they do from a file.
+assert run("--policies", "300", "--seed", "5") == run(saved(make_up_policies(300, 5)))
+assert run() == run(saved(make_up_policies(2000, 1)))
