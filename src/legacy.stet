@@ -1,5 +1,6 @@
 // The way into the old Python module, legacy/model_points.py. legacy.py answers the port.
 import glue
+import tasks
 import ./forecast { Basis, Forecast, Payouts, Projection, Purpose, years }
 import ./policy { Policy }
 import ./selection { Selection }
@@ -19,10 +20,21 @@ pub port Legacy {
 pub table WrongAnswer | message: LogLine {
   wrong_count         | "returned the wrong number of policies"
   unsound_selection   | "didn't give each policy a stand-in of its own product"
+  unusable            | "stopped, or gave an answer of the wrong kind or out of range"
+}
+
+// A call panics if Python's process ends or its answer doesn't fit the operation's type. That's the
+// module's fault, so it's made a failure.
+fn contained<R: Copy + Owned>(call: concurrent fn() -> R fails glue.LibraryError) -> R {
+  tasks.isolated(f: call) catch tasks.StopReport(stop) {
+    // Anything else, such as a lack of memory, isn't the module's doing.
+    if stop.reason is not :panic { panic("the call of Python was stopped: {stop}") }
+    fail WrongAnswer.unusable
+  }
 }
 
 pub fn made_up_portfolio(count: Int, seed: u64) -> List<Policy> {
-  policies = Legacy.make_up_policies(count, seed)
+  policies = contained(() => Legacy.make_up_policies(count, seed))
   if policies.size != count { fail WrongAnswer.wrong_count }
   policies
 }
@@ -32,7 +44,7 @@ fn project(policies: [Policy], forecast: Forecast) -> Projection {
     result.forecast == forecast and result.payouts.size == policies.size
   }
 
-  payouts = Legacy.project(policies, forecast.basis(), years)
+  payouts = contained(() => Legacy.project(policies, forecast.basis(), years))
   if payouts.size != policies.size { fail WrongAnswer.wrong_count }
   Projection { forecast, payouts }
 }
@@ -56,6 +68,6 @@ pub fn project_all(policies: [Policy], purpose: Purpose) -> List<Projection> {
 pub fn age_band_selection(policies: [Policy]) -> Selection {
   claim if succeeds { result.products == policies.map(policy => policy.product) }
 
-  Selection.checked(policies, Legacy.group_by_age_band(policies))
+  Selection.checked(policies, contained(() => Legacy.group_by_age_band(policies)))
     else fail WrongAnswer.unsound_selection
 }

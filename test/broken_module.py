@@ -1,0 +1,48 @@
+#!/usr/bin/env python3
+"""Breaks the old module in a copy of the built program, in ways that a fake in Stet can't."""
+
+import os
+import shutil
+import subprocess
+from pathlib import Path
+
+shutil.copy(os.environ["PROGRAM"], "main")
+shutil.copytree(os.environ["PROGRAM"] + ".foreign", "main.foreign", symlinks=True)
+[module] = Path("main.foreign").rglob("model_points.py")
+source = module.read_text()
+
+
+def run_with(change):
+    """Runs the program with some lines added at the end of the module."""
+    module.write_text(f"{source}\nimport os\n{change}\n")
+    shutil.rmtree(module.parent / "__pycache__", ignore_errors=True)
+    return subprocess.run(["./main", "--policies", "5"], capture_output=True, text=True)
+
+
+def expect_refusal(change, message):
+    result = run_with(change)
+    assert (result.returncode, result.stdout) == (1, ""), (change, result)
+    assert result.stderr.splitlines()[-1] == f"standins: the Python module {message}", (change, result)
+
+
+unchanged = run_with("")
+assert unchanged.returncode == 0 and "\nKept the " in unchanged.stdout, unchanged
+
+UNUSABLE = "stopped, or gave an answer of the wrong kind or out of range"
+
+for function in ["make_up_policies", "group_by_age_band", "project"]:
+    expect_refusal(f"def {function}(*_): raise ValueError('boom')", 'failed: "ValueError: boom"')
+    expect_refusal(f"def {function}(*_): raise SystemExit(0)", UNUSABLE)
+    expect_refusal(f"def {function}(*_): os._exit(0)", UNUSABLE)
+
+for payouts in ["[-0.01] * 50", "[1e11 + 0.01] * 50", "[1e30] * 50", "[1] * 49", "[1] * 51"]:
+    expect_refusal(f"def project(*_): return {payouts}", UNUSABLE)
+
+for stand_ins in ["[-1] * 5", "[None] * 5", "None"]:
+    expect_refusal(f"def group_by_age_band(_): return {stand_ins}", UNUSABLE)
+
+expect_refusal("def make_up_policies(*_): return [Policy(c, 'term', 121, False, 1, 1) for c in 'abcde']", UNUSABLE)
+
+# A module that can't be imported stops the program before main, with the runtime's own code.
+unloadable = run_with("import no_such_module")
+assert (unloadable.returncode, unloadable.stdout) == (2, ""), unloadable
