@@ -2,7 +2,7 @@
 import glue
 import tasks
 import ./forecast { Basis, Forecast, Payouts, Projection, Purpose, years }
-import ./policy { Policy }
+import ./policy { Policy, has_distinct_ids }
 import ./selection { Selection }
 
 // The calls have no `within`, since the command has nothing else to do while Python works.
@@ -19,6 +19,7 @@ pub port Legacy {
 
 pub table WrongAnswer | message: LogLine {
   wrong_count         | "returned the wrong number of policies"
+  repeated_id         | "gave two policies the same id"
   unsound_selection   | "didn't give each policy a stand-in of its own product"
   unusable            | "stopped, or gave an answer of the wrong kind or out of range"
 }
@@ -34,8 +35,17 @@ fn contained<R: Copy + Owned>(call: concurrent fn() -> R fails glue.LibraryError
 }
 
 pub fn made_up_portfolio(count: Int, seed: u64) -> List<Policy> {
+  claim if succeeds { result.size == count and has_distinct_ids(result) }
+
   policies = contained(() => Legacy.make_up_policies(count, seed))
   if policies.size != count { fail WrongAnswer.wrong_count }
+
+  var ids = Set<Text>()
+  for policy in policies {
+    if ids.has(policy.id) { fail WrongAnswer.repeated_id }
+    ids.add(policy.id)
+  }
+
   policies
 }
 

@@ -127,3 +127,10 @@ test "a wrong answer from Python is refused" {
   Legacy.make_up_policies.answer_next([])
   expect made_up_portfolio(1, 1) fails :wrong_count
 }
+
+test "made-up policies can't share an id, any more than a file's can" {
+  var policies = portfolio_of([:term, :term, :annuity])
+  policies[2].id = policies[0].id
+  Legacy.make_up_policies.answer_next(policies)
+  expect made_up_portfolio(3, 1) fails :repeated_id
+}

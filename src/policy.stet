@@ -26,3 +26,13 @@ pub data Policy {
 }
 
 Policy is csv.Csv
+
+// If two policies had one id, one would seem to be represented twice, and a stand-in with that id
+// could be either of them.
+pub spec fn has_distinct_ids(policies: [Policy]) -> Bool {
+  every i, first in policies {
+    every j, second in policies {
+      if i < j { first.id != second.id }
+    }
+  }
+}

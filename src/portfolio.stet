@@ -1,6 +1,6 @@
 // Reads a portfolio from CSV.
 import csv
-import ./policy { Id, Policy }
+import ./policy { Id, Policy, has_distinct_ids }
 
 pub type Problem = empty | repeated_id(id: Id, line: Size)
 
@@ -13,11 +13,13 @@ Problem is Shown {
   }
 }
 
-// A repeated id is refused, since the policy would be represented twice, and a stand-in with that
-// id could be either row.
 pub fn parse(text: Str) -> List<Policy> {
+  claim if succeeds { result.size > 0 and has_distinct_ids(result) }
+
   var rows = csv.named_reader(text, ','), policies = List<Policy>(), ids = Set<Text>()
   while rows.next() {
+    invariant has_distinct_ids(policies) and every policy in policies { ids.has(policy.id) }
+
     // A spreadsheet saves a blank row as empty cells.
     if rows.row.all(cell => cell.is_blank()) { continue }
 
