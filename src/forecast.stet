@@ -50,6 +50,12 @@ pub data Projection {
   payouts: List<Payouts>,  // by policy
 }
 
+// There's one projection for each forecast that has this purpose, and no other.
+pub spec fn is_full_set(projections: [Projection], purpose: Purpose) -> Bool {
+  projections.map(projection => projection.forecast)
+    == Forecast.all.filter(forecast => forecast.purpose == purpose)
+}
+
 test "no held-out forecast is a fitting one under another name" {
   forecast = each(Forecast.all)
   expect Forecast.all.count(other => other.basis() == forecast.basis()) == 1

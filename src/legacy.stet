@@ -1,7 +1,7 @@
 // The way into the old Python module, legacy/model_points.py. legacy.py answers the port.
 import glue
 import tasks
-import ./forecast { Basis, Forecast, Payouts, Projection, Purpose, years }
+import ./forecast { Basis, Forecast, Payouts, Projection, Purpose, is_full_set, years }
 import ./policy { Policy, has_distinct_ids }
 import ./selection { Selection }
 
@@ -61,11 +61,7 @@ fn project(policies: [Policy], forecast: Forecast) -> Projection {
 
 // Projects the portfolio under each forecast that has this purpose.
 pub fn project_all(policies: [Policy], purpose: Purpose) -> List<Projection> {
-  claim if succeeds {
-    result.map(projection => projection.forecast)
-      == Forecast.all.filter(forecast => forecast.purpose == purpose)
-  }
-
+  claim if succeeds { is_full_set(result, purpose) }
   claim if succeeds {
     every projection in result { projection.forecast.purpose == purpose }
   }

@@ -5,11 +5,44 @@ import cli
 import glue
 import io
 import system
+import ./accuracy { true_worst }
 import ./choice
+import ./forecast { is_full_set }
 import ./legacy
 import ./policy { Policy }
 import ./portfolio
 import ./report
+
+// The choice is made once, from Python's own selection and from its projections of the same
+// policies under all the fitting forecasts.
+claim before choice.choose(policies, by_age, fitting, _) {
+  choice.choose never called
+    and legacy.age_band_selection(policies) returned by_age
+    and legacy.project_all(policies, :fitting) returned fitting
+    and is_full_set(fitting, :fitting)
+}
+
+// Nothing is projected under a held-out forecast until the choice has been made.
+claim before legacy.project(_, forecast) {
+  forecast.purpose == :fitting or choice.choose returned _
+}
+
+claim never uses legacy.Legacy.project except [legacy.project]
+
+// The report is of that choice, and of the same policies under every forecast.
+claim before report.summary(policies, decided, fitting, held_out) {
+  choice.choose(policies: policies, fitting: fitting) returned decided
+    and legacy.project_all(policies, :held_out) returned held_out
+    and is_full_set(held_out, :held_out)
+}
+
+// However it came about, what's reported as kept never fits worse than the old selection did.
+claim before report.summary(policies, decided, fitting, _) {
+  legacy.age_band_selection(policies) returned decided.by_age
+    and is_full_set(fitting, :fitting)
+    and true_worst(fitting, decided.kept().stand_ins)
+      <= true_worst(fitting, decided.by_age.stand_ins)
+}
 
 type Count = Int where it >= 1
 
