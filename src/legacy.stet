@@ -36,6 +36,7 @@ fn contained<R: Copy + Owned>(call: concurrent fn() -> R fails glue.LibraryError
 
 pub fn made_up_portfolio(count: Int, seed: u64) -> List<Policy> {
   claim if succeeds { result.size == count and has_distinct_ids(result) }
+  claim if succeeds { Legacy.make_up_policies(count, seed) returned result }
 
   policies = contained(() => Legacy.make_up_policies(count, seed))
   if policies.size != count { fail WrongAnswer.wrong_count }
@@ -54,6 +55,13 @@ fn project(policies: [Policy], forecast: Forecast) -> Projection {
     result.forecast == forecast and result.payouts.size == policies.size
   }
 
+  // Python is asked about these policies and this forecast, and its answer isn't changed.
+  claim before Legacy.project(asked, basis, year_count) {
+    asked == policies and identical(basis, forecast.basis()) and year_count == years
+  }
+
+  claim if succeeds { Legacy.project returned result.payouts }
+
   payouts = contained(() => Legacy.project(policies, forecast.basis(), years))
   if payouts.size != policies.size { fail WrongAnswer.wrong_count }
   Projection { forecast, payouts }
@@ -66,6 +74,10 @@ pub fn project_all(policies: [Policy], purpose: Purpose) -> List<Projection> {
     every projection in result { projection.forecast.purpose == purpose }
   }
 
+  claim if succeeds {
+    every projection in result { project(policies, projection.forecast) returned projection }
+  }
+
   Forecast.all
     .filter(forecast => forecast.purpose == purpose)
     .map(forecast => project(policies, forecast))
@@ -73,6 +85,9 @@ pub fn project_all(policies: [Policy], purpose: Purpose) -> List<Projection> {
 
 pub fn age_band_selection(policies: [Policy]) -> Selection {
   claim if succeeds { result.products == policies.map(policy => policy.product) }
+  claim if succeeds {
+    Legacy.group_by_age_band(policies) returned result.stand_in_of
+  }
 
   Selection.checked(policies, contained(() => Legacy.group_by_age_band(policies)))
     else fail WrongAnswer.unsound_selection

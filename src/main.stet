@@ -69,6 +69,16 @@ fn read_portfolio(file: cli.File) -> List<Policy> {
 }
 
 fn run(options: Options) -> Text {
+  // The report is of all the policies that were read or made up, and --members is of the same.
+  claim before report.summary(policies, _, _, _) {
+    portfolio.parse returned policies or legacy.made_up_portfolio returned policies
+  }
+
+  claim before report.member_table(policies, decided) { report.summary(policies, decided) called }
+  claim if succeeds {
+    any report.summary returned summary { result.ends_with(summary) }
+  }
+
   policies = if options.file is some(file) {
     read_portfolio(file)
   } else {
@@ -87,7 +97,19 @@ fn run(options: Options) -> Text {
   if options.members { "{report.member_table(policies, decided)}\n{summary}" } else { summary }
 }
 
+spec fn python_went_wrong() -> Bool {
+  legacy.made_up_portfolio failed or legacy.age_band_selection failed or legacy.project failed
+}
+
 fn main() -> u8 {
+  // Whichever call of Python fails or is refused, the exit code is 1 and there's no report.
+  claim if python_went_wrong() { result == 1 and io.write_stdout never called }
+
+  // A whole report was written if the exit code is 0, unless it was only asked for help.
+  claim not run called
+    or result != 0
+    or any run returned output { io.write_stdout(output) returned _ }
+
   options = cli.read<Options>("standins") catch e { return cli.report(e) }
   output = run(options) catch e {
     return match e {
