@@ -3,6 +3,8 @@ import ./helpers { portfolio_of, projection_of, selection_of }
 import ./policy { Product }
 
 fn choice_with(by_age: [Size], fitting: [Projection], count: Size) -> Choice {
+  require fitting.all(projection => projection.forecast.purpose == :fitting)
+
   policies = portfolio_of(by_age.map(_ => :term))
   choose(policies, selection_of(policies, by_age), fitting, count)
 }
