@@ -68,6 +68,18 @@ pub proof fn no_gap_is_hidden(payouts: [Payouts], stand_ins: [StandIn], year: In
   }
 }
 
+// An error is never less than the share that's missed, nor a billionth more. This has no division,
+// so it doesn't share a slip in rounding with `true_error` and the code.
+pub proof fn error_is_within_a_billionth(payouts: [Payouts], stand_ins: [StandIn]) {
+  require paid_before(payouts, years) > 0
+
+  spec paid = paid_before(payouts, years)
+  spec billionths = true_error(payouts, stand_ins)
+  claim (billionths - 1) * paid
+    < missed_before(payouts, stand_ins, years) * 1_000_000_000
+    <= billionths * paid
+}
+
 fn actual_total(payouts: [Payouts], year: Int) -> i128 {
   require 0 <= year < years
   claim result == paid_in(payouts, year) and result >= 0

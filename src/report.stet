@@ -86,8 +86,15 @@ fn error_table(title: Str, choice: Choice, projections: [Projection]) -> Text {
 }
 
 // Rounds up, so that an error never looks smaller than it is, and 0.00% means an exact match.
+fn hundredths_of_percent(billionths: i128) -> i128 {
+  require billionths >= 0
+  claim (result - 1) * 100_000 < billionths <= result * 100_000
+
+  (billionths * 10_000 + whole - 1) / whole
+}
+
 fn percent(billionths: i128) -> Text {
-  hundredths = (billionths * 10_000 + whole - 1) / whole
+  hundredths = hundredths_of_percent(billionths)
   "{hundredths / 100}.{Int(hundredths % 100).zero_pad(2)}%"
 }
 
