@@ -87,7 +87,9 @@ test "a portfolio can come from a file" {
 test "a file that's missing or wrong is refused" {
   Fs.files["twice"] = concat([header, "a,term,40,no,1000,10\na,term,40,no,1000,10\n"])
   Fs.files["old"] = concat([header, "a,term,121,no,1000,10\n"])
+  Fs.files["empty"] = concat([header])
   (name, message) = each(
+    ("empty", "there are no policies"),
     ("missing", "no such file"),
     ("twice", "line 3: the id a is already taken"),
     ("old", "line 2"),

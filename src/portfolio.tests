@@ -6,6 +6,25 @@ test "columns are found by name, and spare columns, spaces and blank rows are ig
     == [Policy { id: "A 1", product: :annuity, age: 61, smoker: true, amount: 5000, term: 20 }]
 }
 
+test "a blank row doesn't end the portfolio" {
+  blank = each("", ",,,,,", " , ,,,, ")
+  policies = parse("{header}{blank}\na,term,40,no,1000,10\n{blank}\nb,annuity,70,no,50,1\n")
+  expect policies.map(policy => policy.id) == ["a", "b"]
+}
+
+test "every policy is read as it was written, once and in order" (drawn: List<(Policy, Bool)>) {
+  var text = copy header, written = List<Policy>()
+  for at, (fields, follows_blank) in drawn {
+    policy = Policy { ..fields, id: "P{at}" }
+    smoker = if policy.smoker { "yes" } else { "no" }
+    if follows_blank { text.add(",,,,,\n") }
+    text.add("P{at},{policy.product.name},{policy.age},{smoker},{policy.amount},{policy.term}\n")
+    written.push(policy)
+  }
+
+  if written.is_empty() { expect parse(text) fails :empty } else { expect parse(text) == written }
+}
+
 test "a row that isn't a policy is refused, by its line" {
   row = each(
     " ,term,40,no,1000,10",
