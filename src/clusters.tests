@@ -25,6 +25,20 @@ test "policies that pay alike stay together" {
   expect term_clusters([[cents, 0.0], [cents, 0.0], [cents, 0.0]], 3) == [[0, 1, 2]]
 }
 
+test "large policies that pay alike don't stop small ones from being split" {
+  // Rounding in their average can make the large ones look like the more urgent cluster.
+  large = each(2..=12)
+  policies = portfolio_of(List.filled(large, Product.annuity) + [Product.term, :term])
+  curves: List<Curve> = List.filled_by(large + 2, at => [if at < large { 5e14 } else { F64(at) }])
+  expect by_shape(policies, curves, 3).size == 3
+}
+
+test "a split goes by the middles of its halves, and not by their far ends" {
+  // In size, the fourth is nearer to the last than to the first, but it belongs with the third.
+  curves: List<Curve> = [[1e2], [1e5], [1e5], [1e6], [1e9], [1e9]]
+  expect term_clusters(curves, 2) == [[0, 1, 2, 3], [4, 5]]
+}
+
 type Small = Int where 0 <= it <= 3
 
 test "clusters share out the policies, never mix products, and use the count they're given" (

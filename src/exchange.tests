@@ -20,6 +20,16 @@ test "it's the worst forecast that counts" {
   expect stand_in_of_each([[0, 1, 2]], curves) == [0, 0, 0]
 }
 
+// A projection in which nothing is paid before the year `start`.
+fn deferred(rows: [List<Cents>], start: Size) -> Projection {
+  projection_of(rows.map(row => List.filled(start, Cents(0)) + row))
+}
+
+test "a gap counts in whichever year it falls" {
+  curves = curves_of([deferred([[10], [20], [30], [85], [100], [145]], each(0..years))])
+  expect stand_in_of_each([[0, 1, 2], [3, 4, 5]], curves) == [2, 2, 2, 4, 4, 4]
+}
+
 test "there may be no policies, or no payouts" {
   expect stand_in_of_each([], []) == []
   expect stand_in_of_each([[0, 1]], curves_of([projection_of([[], []])])) == [0, 0]
@@ -28,16 +38,19 @@ test "there may be no policies, or no payouts" {
 type Group = red | green | blue
 data Drawn { group: Group, first: [Cents; 2], second: [Cents; 2] }
 type Portfolio = List<Drawn> where 1 <= it.size <= 8
+type Start = Size where it <= years - 2
 
 // The search works in floats, and exact errors are rounded to a billionth.
 const slack = 2
 
 test "by the exact measure, exchanging does no harm and leaves no exchange that helps" (
   drawn: Portfolio,
+  first_start: Start,
+  second_start: Start,
 ) {
   projections = [
-    projection_of(drawn.map(policy => copy policy.first[..])),
-    projection_of(drawn.map(policy => copy policy.second[..])),
+    deferred(drawn.map(policy => copy policy.first[..]), first_start),
+    deferred(drawn.map(policy => copy policy.second[..]), second_start),
   ]
   curves = curves_of(projections)
   var clusters = List<Members>()
