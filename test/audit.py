@@ -8,6 +8,7 @@ import csv
 import math
 import os
 import random
+import re
 import subprocess
 import sys
 from collections import Counter, namedtuple
@@ -61,6 +62,7 @@ def checked_weights(policies, table, stand_in_ids):
         assert stand_in == by_id[name] and stand_in not in weights, line
         weights[stand_in] = int(weight)
 
+    assert re.findall(r"\d+", table[0].replace(",", "")) == [str(len(weights)), str(len(policies))], table[0]
     assert sum(weights.values()) == len(policies)
     assert weights == Counter(by_id[name] for name in stand_in_ids)
     assert [by_id[name].product for name in stand_in_ids] == [policy.product for policy in policies]
@@ -130,13 +132,15 @@ def checked_worst_errors(policies, selections, table, forecasts):
     return rows["worst"]
 
 
-def audit(policies, *options):
+def audit(policies, stand_ins=None):
     """Returns which selection was kept, and both worst held-out errors."""
+    options = ["--stand-ins", str(stand_ins)] if stand_ins else []
     members, old, new, fitting, held_out, [verdict] = run(saved(policies), *options)
     ids, old_ids, new_ids = zip(*(line.split() for line in members[2:]))
     assert list(ids) == [policy.id for policy in policies]
     selections = [checked_weights(policies, old, old_ids), checked_weights(policies, new, new_ids)]
     check_age_bands(policies, old_ids)
+    assert len(selections[1]) <= (stand_ins or len(selections[0]))
 
     old_worst, new_worst = checked_worst_errors(policies, selections, fitting, FITTING)
     kept = "old" if old_worst < new_worst else "new"
@@ -155,8 +159,8 @@ def odd_policies(count, seed):
 kept, old_error, new_error = audit(make_up_policies(10_000, 7))
 assert kept == "new" and new_error < old_error / 4, (float(old_error), float(new_error))
 
-assert audit(make_up_policies(20, 1), "--stand-ins", "3")[0] == "old"
-assert audit(make_up_policies(200, 2), "--stand-ins", "200")[2] == 0
+assert audit(make_up_policies(20, 1), stand_ins=3)[0] == "old"
+assert audit(make_up_policies(200, 2), stand_ins=200)[2] == 0
 assert audit([Policy("never-pays", "annuity", 120, False, 1, 1)]) == ("new", 0, 0)
 for seed in range(8):
     audit(odd_policies(2**seed, seed))
