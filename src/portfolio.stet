@@ -16,11 +16,12 @@ Problem is Shown {
 pub fn parse(text: Str) -> List<Policy> {
   claim if succeeds { result.size > 0 and has_distinct_ids(result) }
 
-  var rows = csv.named_reader(text, ','), policies = List<Policy>(), ids = Set<Text>()
+  tidied = with_blank_rows_emptied(text)
+  var rows = csv.named_reader(tidied, ','), policies = List<Policy>(), ids = Set<Text>()
   while rows.next() {
     invariant has_distinct_ids(policies) and every policy in policies { ids.has(policy.id) }
 
-    // A spreadsheet saves a blank row as empty cells.
+    // A spreadsheet may save a blank row as empty cells in quotes.
     if rows.row.all(cell => cell.is_blank()) { continue }
 
     policy = rows.decode<Policy>(csv.RecordOptions { trim_cells: true })
@@ -31,4 +32,18 @@ pub fn parse(text: Str) -> List<Policy> {
 
   if policies.is_empty() { fail Problem.empty }
   policies
+}
+
+// The reader skips an empty line, but refuses a blank one that has the wrong number of cells. The
+// line breaks stay, so that a message names the right line.
+fn with_blank_rows_emptied(text: Str) -> Text {
+  var tidied = "", is_in_quotes = false
+  for line in text.split('\n') {
+    is_blank = not is_in_quotes and line.bytes.all(byte => byte == ',' or byte.is_space())
+    if not is_blank { tidied.add(line) }
+    tidied.push('\n')
+    if line.count(`"`) % 2 == 1 { is_in_quotes = not is_in_quotes }
+  }
+
+  tidied
 }

@@ -7,9 +7,19 @@ test "columns are found by name, and spare columns, spaces and blank rows are ig
 }
 
 test "a blank row doesn't end the portfolio" {
-  blank = each("", ",,,,,", " , ,,,, ")
+  blank = each("", ",,,,,", " , ,,,, ", "  ", "\t\r", ",,", ",,,,,,,", `""," ","","","",""`)
   policies = parse("{header}{blank}\na,term,40,no,1000,10\n{blank}\nb,annuity,70,no,50,1\n")
   expect policies.map(policy => policy.id) == ["a", "b"]
+}
+
+test "a blank line counts as a line, and is kept if it's inside a cell" {
+  expect parse("{header} \nb,motor,40,no,1000,10") fails csv.RecordError { line: 3, .. }
+  expect parse("{header}\"a\n ,\nb\",term,40,no,1000,10\n \n")[0].id == "a\n ,\nb"
+}
+
+test "a row that's too short or too long isn't taken for a blank one" {
+  row = each("b", "b,term,40,no,1000", "b,term,40,no,200,000,10")
+  expect parse("{header}{row}\n") fails csv.ParseError { line: 2, kind: :wrong_cell_count }
 }
 
 test "every policy is read as it was written, once and in order" (drawn: List<(Policy, Bool)>) {
