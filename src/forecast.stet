@@ -56,6 +56,13 @@ pub spec fn is_full_set(projections: [Projection], purpose: Purpose) -> Bool {
     == Forecast.all.filter(forecast => forecast.purpose == purpose)
 }
 
+// That repeats the filter in the code that makes the projections, so this says it another way.
+pub proof fn full_set_misses_nothing(projections: [Projection], forecast: Forecast) {
+  require is_full_set(projections, forecast.purpose)
+  claim projections.size == 5
+  claim any projection in projections { projection.forecast == forecast }
+}
+
 test "no held-out forecast is a fitting one under another name" {
   forecast = each(Forecast.all)
   expect Forecast.all.count(other => other.basis() == forecast.basis()) == 1

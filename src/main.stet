@@ -105,7 +105,7 @@ fn main() -> u8 {
   // Whichever call of Python fails or is refused, the exit code is 1 and there's no report.
   claim if python_went_wrong() { result == 1 and io.write_stdout never called }
 
-  // A whole report was written if the exit code is 0, unless it was only asked for help.
+  // Once the options have been accepted, an exit code of 0 means that the whole report was written.
   claim not run called
     or result != 0
     or any run returned output { io.write_stdout(output) returned _ }
