@@ -23,4 +23,6 @@
 - In a year, deaths come first, then payments to survivors, then lapses. A lapse pays nothing, and annuities don't lapse. Endowments and annuities grow with inflation from the second year, and term cover stays level.
 - A policy's payout in a year is rounded to a cent. Payouts aren't discounted, and those after the 50th year are left out.
 - The same policies in the same order always give the same report.
+- An age band's stand-in is the first of its policies that's nearest to the band's average amount.
+- Made-up policies that share an id count as a wrong answer from Python.
 - A file with no policies is refused. Other columns, blank rows and spaces around a cell are ignored.
