@@ -37,6 +37,7 @@ fn contained<R: Copy + Owned>(call: concurrent fn() -> R fails glue.LibraryError
 pub fn made_up_portfolio(count: Int, seed: u64) -> List<Policy> {
   claim if succeeds { result.size == count and has_distinct_ids(result) }
   claim if succeeds { Legacy.make_up_policies(count, seed) returned result }
+  claim if succeeds { Legacy.make_up_policies never failed }
 
   policies = contained(() => Legacy.make_up_policies(count, seed))
   if policies.size != count { fail WrongAnswer.wrong_count }
@@ -61,6 +62,7 @@ fn project(policies: [Policy], forecast: Forecast) -> Projection {
   }
 
   claim if succeeds { Legacy.project returned result.payouts }
+  claim if succeeds { Legacy.project never failed }
 
   payouts = contained(() => Legacy.project(policies, forecast.basis(), years))
   if payouts.size != policies.size { fail WrongAnswer.wrong_count }
@@ -88,6 +90,8 @@ pub fn age_band_selection(policies: [Policy]) -> Selection {
   claim if succeeds {
     Legacy.group_by_age_band(policies) returned result.stand_in_of
   }
+
+  claim if succeeds { Legacy.group_by_age_band never failed }
 
   Selection.checked(policies, contained(() => Legacy.group_by_age_band(policies)))
     else fail WrongAnswer.unsound_selection

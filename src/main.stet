@@ -29,6 +29,13 @@ claim before legacy.project(_, forecast) {
 
 claim never uses legacy.Legacy.project except [legacy.project]
 
+// Python is only called by the three functions that check its answers and pass on its failures.
+claim never uses legacy.Legacy except [
+  legacy.made_up_portfolio,
+  legacy.age_band_selection,
+  legacy.project,
+]
+
 // The report is of that choice, and of the same policies under every forecast.
 claim before report.summary(policies, decided, fitting, held_out) {
   choice.choose(policies: policies, fitting: fitting) returned decided
@@ -104,6 +111,7 @@ spec fn python_went_wrong() -> Bool {
 fn main() -> u8 {
   // Whichever call of Python fails or is refused, the exit code is 1 and there's no report.
   claim if python_went_wrong() { result == 1 and io.write_stdout never called }
+  claim never uses Stdout except [io.write_stdout, cli.read, cli.report]
 
   // Once the options have been accepted, an exit code of 0 means that the whole report was written.
   claim not run called
