@@ -12,6 +12,30 @@ test "a blank row doesn't end the portfolio" {
   expect policies.map(policy => policy.id) == ["a", "b"]
 }
 
+const row_of_a = "a,term,40,no,1000,10\n"
+
+fn only_a() -> List<Policy> {
+  [Policy { id: "a", product: :term, age: 40, smoker: false, amount: 1000, term: 10 }]
+}
+
+test "a blank row is ignored before the header too, and with or without quotes" {
+  text = each(
+    "\u{feff},,,,,\r\n{header}{row_of_a}",
+    `"","","","","",""` + "\n{header}{row_of_a}",
+    "{header}{row_of_a}\"\"\n",
+  )
+  expect parse(text) == only_a()
+}
+
+test "spaces are ignored around quotes too, and so are no-break ones" {
+  row = each(`"a" , "term",40,no,1000,10`, "a\u{a0},term,40,no,1000\u{a0},10")
+  expect parse("{header}{row}\n") == only_a()
+}
+
+test "spare columns may share a name" {
+  expect parse("note,note,{header}x,y,{row_of_a}") == only_a()
+}
+
 test "a blank line counts as a line, and is kept if it's inside a cell" {
   expect parse("{header} \nb,motor,40,no,1000,10") fails csv.RecordError { line: 3, .. }
   expect parse("{header}\"a\n ,\nb\",term,40,no,1000,10\n \n")[0].id == "a\n ,\nb"
