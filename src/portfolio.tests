@@ -1,3 +1,5 @@
+import random
+
 const header = "id,product,age,smoker,amount,term\n"
 
 test "columns are found by name, and spare columns, spaces and blank rows are ignored" {
@@ -57,6 +59,76 @@ test "every policy is read as it was written, once and in order" (drawn: List<(P
   }
 
   if written.is_empty() { expect parse(text) fails :empty } else { expect parse(text) == written }
+}
+
+fn one_of(edit rng: random.Rng, choices: [Str]) -> Text { choices[rng.below(choices.size)] }
+
+// Writes a row with any spaces around its cells, and with quotes around any of them.
+fn any_spelling(edit rng: random.Rng, cells: [Text]) -> Text {
+  var written = List<Text>()
+  for cell in cells {
+    inside = one_of(edit rng, ["", "", " ", "\t", "\u{a0}", "\u{3000} "])
+    outside = one_of(edit rng, ["", "", " ", "\t "])
+    padded = one_of(edit rng, [inside + cell, cell + inside])
+    needs_quotes = cell.has(',') or cell.has('"') or cell.has('\n')
+    written.push(
+      if needs_quotes or rng.below(2) == 0 {
+        "{outside}\"{padded.replace(`"`, `""`)}\"{outside}"
+      } else {
+        padded
+      }
+    )
+  }
+
+  written.join(",")
+}
+
+// Writes a header and its rows as any file that holds them: with the columns in any order, with
+// spare columns and blank rows anywhere, and with either kind of line ending.
+fn any_file_of(edit rng: random.Rng, take rows: List<List<Text>>) -> Text {
+  for _ in 0..rng.below(4) {
+    for edit row in rows { row.push(one_of(edit rng, ["", "note", "a,\"b\"", "\n,\n"])) }
+  }
+
+  var columns = List.filled_by(rows[0].size, at => at), lines = List<Text>()
+  rng.shuffle(edit columns)
+  for at in 0..=rows.size {
+    while rng.below(3) == 0 {
+      lines.push(any_spelling(edit rng, List.filled(rng.below(12), "")))
+    }
+
+    if rows.get(at) is some(row) {
+      lines.push(any_spelling(edit rng, columns.map(column => row[column])))
+    }
+  }
+
+  line_ending = one_of(edit rng, ["\n", "\r\n"])
+  byte_order_mark = one_of(edit rng, ["", "\u{feff}"])
+  byte_order_mark + lines.join(line_ending) + one_of(edit rng, ["", "\r", line_ending])
+}
+
+test "however a file is laid out, it holds the same policies" (
+  first: Policy,
+  others: List<Policy>,
+  seed: u64,
+) {
+  var policies = [first] + others
+  var rows: List<List<Text>> = [["id", "product", "age", "smoker", "amount", "term"]]
+  for at, edit policy in policies {
+    policy.id = "P {at}"
+    smoker = if policy.smoker { "yes" } else { "no" }
+    rows.push([
+      policy.id,
+      policy.product.name,
+      "{policy.age}",
+      smoker,
+      "{policy.amount}",
+      "{policy.term}",
+    ])
+  }
+
+  var rng = random.new(seed)
+  expect parse(any_file_of(edit rng, rows)) == policies
 }
 
 test "a row that isn't a policy is refused, by its line" {
