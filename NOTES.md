@@ -25,4 +25,4 @@
 - The same policies in the same order always give the same report.
 - An age band's stand-in is the first of its policies that's nearest to the band's average amount.
 - Made-up policies that share an id count as a wrong answer from Python.
-- A file with no policies is refused. Other columns, blank rows and spaces around a cell are ignored.
+- A file with no policies is refused, and so is one that has any of the six columns twice. Other columns, blank rows and spaces around a cell are ignored.

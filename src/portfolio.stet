@@ -1,5 +1,6 @@
 // Reads a portfolio from CSV.
 import csv
+import unicode
 import ./policy { Id, Policy, has_distinct_ids }
 
 pub type Problem = empty | repeated_id(id: Id, line: Size)
@@ -16,15 +17,12 @@ Problem is Shown {
 pub fn parse(text: Str) -> List<Policy> {
   claim if succeeds { result.size > 0 and has_distinct_ids(result) }
 
-  tidied = with_blank_rows_emptied(text)
+  tidied = tidy(text)
   var rows = csv.named_reader(tidied, ','), policies = List<Policy>(), ids = Set<Text>()
   while rows.next() {
     invariant has_distinct_ids(policies) and every policy in policies { ids.has(policy.id) }
 
-    // A spreadsheet may save a blank row as empty cells in quotes.
-    if rows.row.all(cell => cell.is_blank()) { continue }
-
-    policy = rows.decode<Policy>(csv.RecordOptions { trim_cells: true })
+    policy = rows.decode<Policy>()
     if ids.has(policy.id) { fail Problem.repeated_id(policy.id, rows.line) }
     ids.add(policy.id)
     policies.push(policy)
@@ -34,16 +32,32 @@ pub fn parse(text: Str) -> List<Policy> {
   policies
 }
 
-// The reader skips an empty line, but refuses a blank one that has the wrong number of cells. The
-// line breaks stay, so that a message names the right line.
-fn with_blank_rows_emptied(text: Str) -> Text {
-  var tidied = "", is_in_quotes = false
-  for line in text.split('\n') {
-    is_blank = not is_in_quotes and line.bytes.all(byte => byte == ',' or byte.is_space())
-    if not is_blank { tidied.add(line) }
-    tidied.push('\n')
-    if line.count(`"`) % 2 == 1 { is_in_quotes = not is_in_quotes }
+// Writes the file again without its blank rows or the spaces around its cells, which a reader with
+// column names would refuse. No row moves to another line, so that a message names the right one.
+fn tidy(text: Str) -> Text {
+  // The line feed completes a last line that ends in CR.
+  repaired = csv.repair("{text}\n", ',', csv.Leniency { trim_around_quotes: true })
+  var rows = csv.reader(repaired, ','), tidied = "", line = 1
+  while rows.next() {
+    if rows.row.all(cell => cell.is_blank()) { continue }
+
+    var cells: List<Text> = rows.row.map(cell => copy unicode.trim(cell))
+    if tidied.is_empty() { unname_repeated_spares(edit cells) }
+
+    tidied.add("\n".repeat(rows.line - line))
+    csv.add_exact_row(edit tidied, cells, ',')
+    line = rows.line + cells.sum(cell => cell.count("\n")) + 1
   }
 
   tidied
+}
+
+// The reader refuses a name that's repeated, unless it's empty. That's only right for the columns
+// that we read, where it couldn't tell which was meant.
+fn unname_repeated_spares(edit header: [Text]) {
+  needed = csv.column_names<Policy>()
+  var seen = Set<Text>()
+  for edit name in header {
+    if not seen.add(name) and not needed.has(name) { name = "" }
+  }
 }

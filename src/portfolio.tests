@@ -38,6 +38,16 @@ test "spare columns may share a name" {
   expect parse("note,note,{header}x,y,{row_of_a}") == only_a()
 }
 
+test "a column that's read can't be there twice" {
+  name = each("amount", " amount ")
+  expect parse("{name},{header}5,{row_of_a}") fails csv.ParseError { kind: :duplicate_column, .. }
+}
+
+test "a message names the right line after cells that span lines" {
+  spanning = each("\"b\nc\",term,40,no,1,1", "\"b\n\",term,40,no,1,1", ",\"\n\",")
+  expect parse(",,\n{header}{spanning}\n{row_of_a}{row_of_a}") fails :repeated_id("a", 6)
+}
+
 test "a blank line counts as a line, and is kept if it's inside a cell" {
   expect parse("{header} \nb,motor,40,no,1000,10") fails csv.RecordError { line: 3, .. }
   expect parse("{header}\"a\n ,\nb\",term,40,no,1000,10\n \n")[0].id == "a\n ,\nb"
