@@ -160,4 +160,16 @@ test "a repeated id is refused" {
   expect parse("{header}a,term,40,no,1000,10\na ,annuity,70,no,50,1\n") fails :repeated_id("a", 3)
 }
 
+test "so is one that only differs in what the report can't show" {
+  (first, second) =
+    each(("A1", "\u{feff}A1"), ("A1", "A1\u{200e}"), ("A\t1", "A\u{1}1"), ("\u{e9}", "e\u{301}"))
+  expect parse(
+    "{header}{first},term,40,no,1000,10\n{second},annuity,70,no,50,1\n"
+  ) fails :repeated_id(_, 3)
+}
+
+test "an id that would print as nothing is blank" {
+  expect parse("{header}\u{200e},term,40,no,1000,10\n") fails csv.RecordError { line: 2, .. }
+}
+
 test "a portfolio needs a policy" { expect parse(each("", header)) fails :empty }
