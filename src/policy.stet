@@ -1,6 +1,7 @@
 // What the program knows about an insurance policy. A portfolio is a list of these, and other
 // modules refer to a policy by its position in that list.
 import csv
+import unicode
 
 pub type Product =
   | term       // pays the amount on a death within the term
@@ -8,6 +9,19 @@ pub type Product =
   | annuity    // pays the amount each year for life, starting at the end of the term
 
 pub type Id = Text where not it.is_blank(), "can't be blank"
+
+// What a reader sees of an id in the report's tables. It starts from the table's own text, since
+// that leaves some characters out and replaces others.
+pub fn appearance(id: Str) -> Text {
+  var visible = ""
+  for char in unicode.format_table([[id]], []).chars {
+    if not unicode.is_default_ignorable(char) {
+      visible.push_char(if char.is_space() { ' ' } else { char })
+    }
+  }
+
+  unicode.nfc(visible.trim())
+}
 
 // The mortality table ends at 120.
 pub type Age = Int where 0 <= it <= 120
@@ -27,12 +41,12 @@ pub data Policy {
 
 Policy is csv.Csv
 
-// If two policies had one id, one would seem to be represented twice, and a stand-in with that id
-// could be either of them.
+// If two policies' ids looked the same, one would seem to be represented twice, and a stand-in with
+// that id could be either of them.
 pub spec fn has_distinct_ids(policies: [Policy]) -> Bool {
   every i, first in policies {
     every j, second in policies {
-      if i < j { first.id != second.id }
+      if i < j { appearance(first.id) != appearance(second.id) }
     }
   }
 }
