@@ -24,5 +24,6 @@
 - A policy's payout in a year is rounded to a cent. Payouts aren't discounted, and those after the 50th year are left out.
 - The same policies in the same order always give the same report.
 - An age band's stand-in is the first of its policies that's nearest to the band's average amount.
+- Two ids are the same if they only differ in invisible characters, in which control character or kind of space they have, or in how an accent was typed. An id with nothing to see is blank. Capitals count, and so do look-alike letters from different alphabets.
 - Made-up policies that share an id count as a wrong answer from Python.
 - A file with no policies is refused, and so is one that has any of the six columns twice. Other columns, blank rows and spaces around a cell are ignored.

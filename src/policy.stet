@@ -8,7 +8,7 @@ pub type Product =
   | endowment  // pays the amount, with bonuses, on a death or at the end of the term
   | annuity    // pays the amount each year for life, starting at the end of the term
 
-pub type Id = Text where not it.is_blank(), "can't be blank"
+pub type Id = Text where not it.is_blank() and not appearance(it).is_empty(), "can't be blank"
 
 // What a reader sees of an id in the report's tables. It starts from the table's own text, since
 // that leaves some characters out and replaces others.

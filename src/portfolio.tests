@@ -169,7 +169,8 @@ test "so is one that only differs in what the report can't show" {
 }
 
 test "an id that would print as nothing is blank" {
-  expect parse("{header}\u{200e},term,40,no,1000,10\n") fails csv.RecordError { line: 2, .. }
+  id = each("\u{200e}", "\u{200b}\t\u{200b}")
+  expect parse("{header}{id},term,40,no,1000,10\n") fails csv.RecordError { line: 2, .. }
 }
 
 test "a portfolio needs a policy" { expect parse(each("", header)) fails :empty }
