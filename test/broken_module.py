@@ -43,6 +43,10 @@ for stand_ins in ["[-1] * 5", "[None] * 5", "None"]:
 
 expect_refusal("def make_up_policies(*_): return [Policy(c, 'term', 121, False, 1, 1) for c in 'abcde']", UNUSABLE)
 
+# Looping over payouts that are keyed by year would give the years.
+by_year = run_with("def project(*_): return dict.fromkeys(range(50), 1000.0)")
+assert (by_year.returncode, by_year.stdout) == (1, ""), by_year
+
 # A module that can't be imported stops the program before main, with the runtime's own code.
 unloadable = run_with("import no_such_module")
 assert (unloadable.returncode, unloadable.stdout) == (2, ""), unloadable
