@@ -28,9 +28,10 @@ def expect_refusal(change, message):
 unchanged = run_with("")
 assert unchanged.returncode == 0 and "\nKept the " in unchanged.stdout, unchanged
 
+FUNCTIONS = ["make_up_policies", "group_by_age_band", "project"]
 UNUSABLE = "stopped, or gave an answer of the wrong kind or out of range"
 
-for function in ["make_up_policies", "group_by_age_band", "project"]:
+for function in FUNCTIONS:
     expect_refusal(f"def {function}(*_): raise ValueError('boom')", 'failed: "ValueError: boom"')
     expect_refusal(f"def {function}(*_): raise SystemExit(0)", UNUSABLE)
     expect_refusal(f"def {function}(*_): os._exit(0)", UNUSABLE)
@@ -42,6 +43,29 @@ for stand_ins in ["[-1] * 5", "[None] * 5", "None"]:
     expect_refusal(f"def group_by_age_band(_): return {stand_ins}", UNUSABLE)
 
 expect_refusal("def make_up_policies(*_): return [Policy(c, 'term', 121, False, 1, 1) for c in 'abcde']", UNUSABLE)
+
+# Whichever function gives it, an answer is only taken as a list or a tuple of the right kind of item. Each of these
+# is made from the right answer.
+WRONG_KINDS = [
+    "dict(enumerate(answer))",
+    "dict.fromkeys(answer)",
+    "set(answer)",
+    "set(range(len(answer)))",
+    "bytes(range(len(answer)))",
+    "[str(item) for item in answer]",
+    "[[item] for item in answer]",
+    "[bool(item) for item in answer]",
+]
+
+
+def outcome(function, new_answer):
+    result = run_with(f"right = {function}\ndef {function}(*args):\n answer = right(*args)\n return {new_answer}")
+    return result.returncode, result.stdout
+
+
+assert all(outcome(function, "tuple(answer)") == (0, unchanged.stdout) for function in FUNCTIONS)
+accepted = [(function, kind) for function in FUNCTIONS for kind in WRONG_KINDS if outcome(function, kind) != (1, "")]
+assert not accepted, accepted
 
 # Looping over payouts that are keyed by year would give the years.
 by_year = run_with("def project(*_): return dict.fromkeys(range(50), 1000.0)")
