@@ -25,5 +25,5 @@
 - The same policies in the same order always give the same report.
 - An age band's stand-in is the first of its policies that's nearest to the band's average amount.
 - Two ids are the same if they only differ in invisible characters, in which control character or kind of space they have, or in how an accent was typed. An id with nothing to see is blank. Capitals count, and so do look-alike letters from different alphabets.
-- Made-up policies that share an id count as a wrong answer from Python.
+- Made-up policies that share an id count as a wrong answer from Python, and so does any answer that isn't a list or a tuple.
 - A file with no policies is refused, and so is one that has any of the six columns twice. Other columns, blank rows and spaces around a cell are ignored.

@@ -1,7 +1,7 @@
 """The Python side of legacy.stet. It only converts between Stet's records and the old module's."""
 
 import model_points
-from stet import Policy, Product
+from stet import Policy, Product, WrongAnswer
 
 
 def _to_old(policy):
@@ -12,17 +12,27 @@ def _from_old(policy):
     return Policy(policy.id, Product[policy.product], policy.age, policy.smoker, policy.amount, policy.term)
 
 
+def _listed(answer):
+    """Stet only checks what it's given, and a loop here would turn a dict or a set into a list of its keys."""
+    if not isinstance(answer, (list, tuple)):
+        raise WrongAnswer.unusable()
+    return answer
+
+
+def _in_cents(payouts):
+    if bool in map(type, _listed(payouts)):
+        raise WrongAnswer.unusable()
+    return [round(100 * payout) for payout in payouts]
+
+
 def make_up_policies(count, seed):
-    return [_from_old(policy) for policy in model_points.make_up_policies(count, seed)]
+    return [_from_old(policy) for policy in _listed(model_points.make_up_policies(count, seed))]
 
 
 def project(policies, basis, year_count):
     old_basis = model_points.Basis(basis.mortality, basis.improvement, basis.shock, basis.lapse, basis.inflation)
-    return [
-        [round(100 * payout) for payout in model_points.project(_to_old(policy), old_basis, year_count)]
-        for policy in policies
-    ]
+    return [_in_cents(model_points.project(_to_old(policy), old_basis, year_count)) for policy in policies]
 
 
 def group_by_age_band(policies):
-    return model_points.group_by_age_band([_to_old(policy) for policy in policies])
+    return _listed(model_points.group_by_age_band([_to_old(policy) for policy in policies]))

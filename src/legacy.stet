@@ -7,14 +7,15 @@ import ./selection { Selection }
 
 // The calls have no `within`, since the command has nothing else to do while Python works.
 pub port Legacy {
-  make_up_policies(count: Int, seed: u64) readonly -> List<Policy> fails glue.LibraryError
+  make_up_policies(count: Int, seed: u64) readonly -> List<Policy>
+    fails glue.LibraryError | WrongAnswer
 
   // Returns each policy's payouts.
   project(policies: [Policy], basis: Basis, year_count: Size) readonly -> List<Payouts>
-    fails glue.LibraryError
+    fails glue.LibraryError | WrongAnswer
 
   // Returns the position of each policy's stand-in.
-  group_by_age_band(policies: [Policy]) readonly -> List<Size> fails glue.LibraryError
+  group_by_age_band(policies: [Policy]) readonly -> List<Size> fails glue.LibraryError | WrongAnswer
 }
 
 pub table WrongAnswer | message: LogLine {
@@ -26,7 +27,9 @@ pub table WrongAnswer | message: LogLine {
 
 // A call panics if Python's process ends or its answer doesn't fit the operation's type. That's the
 // module's fault, so it's made a failure.
-fn contained<R: Copy + Owned>(call: concurrent fn() -> R fails glue.LibraryError) -> R {
+fn contained<R: Copy + Owned>(
+  call: concurrent fn() -> R fails glue.LibraryError | WrongAnswer,
+) -> R {
   tasks.isolated(f: call) catch tasks.StopReport(stop) {
     // Anything else, such as a lack of memory, isn't the module's doing.
     if stop.reason is not :panic { panic("the call of Python was stopped: {stop}") }
