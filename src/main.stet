@@ -82,8 +82,16 @@ fn run(options: Options) -> Text {
   }
 
   claim before report.member_table(policies, decided) { report.summary(policies, decided) called }
+
+  // The output is the summary, after the members if they were asked for, and nothing else.
   claim if succeeds {
-    any report.summary returned summary { result.ends_with(summary) }
+    any report.summary returned summary {
+      if options.members {
+        any report.member_table returned members { result == "{members}\n{summary}" }
+      } else {
+        result == summary
+      }
+    }
   }
 
   policies = if options.file is some(file) {
