@@ -1,12 +1,7 @@
 # Notes
 
 ## Open questions
-- **Where is the old Python module?** None came with the spec, so legacy/model_points.py was written to play its part, with made-up products and mortality. The real one would go behind src/legacy.py.
-- **What is a selection's error?** The spec doesn't say. Here, for one forecast, it's each year's gap between the stand-ins' weighted payouts and the portfolio's, added up without signs, as a share of all that the portfolio pays. So a year that's too high can't hide one that's too low, but within a year one product can offset another.
-- **Should each product's payouts be right too?** They can be far out in the selection that's kept. With the default options and seeds 1 to 6, the new selection's endowments pay 50% to 56% too little in the central forecast, where the old one's are within 6%, and the other products pay too much. An endowment pays mostly in one year, so with fewer stand-ins than there are such years, this error is lowest if they pay too little. That happens with endowments alone too, where the printed error shows it. For seed 1, `--stand-ins 60` brings every product within 3%. The alternatives are more stand-ins by default, printing each product's error, or an error that also counts each product's total.
 - **Are 50 years enough?** A file may have a term of up to 120 years, but later payouts are left out with no warning. So annuities of 100,000 and of 5 that both start in year 55 pay alike, and share a stand-in with an error of 0.00%. The alternative is to project 120 years, which takes more time and memory.
-- **Should a call of Python have a time limit?** It has none, since a large portfolio takes minutes. So if the module hangs, the command does too.
-- **How many stand-ins?** The spec doesn't say. Unless the user asks for another number, the new selection gets as many as the old one, so that the comparison is fair.
 
 ## Rules that must always hold
 1. Every policy is represented exactly once.
@@ -15,8 +10,13 @@
 4. The old selection is kept if its worst error on the fitting forecasts is smaller. So we never end up with a worse fit than we had.
 5. The held-out forecasts play no part in choosing.
 6. The error that's printed is the one we'd get by running those stand-ins with those weights.
+7. So are a product's printed error and total, and no other product can change them.
 
 ## Other rules
+- Unless `--stand-ins` gives another number, the new selection may have as many stand-ins as the old.
+- Within a year, one product can offset another in the portfolio's error. The table of products shows that, but it only informs: the search and the verdict go by the whole portfolio's worst error on the fitting forecasts.
+- The table of products has a row for each product in the portfolio, in the order term, endowment, annuity. In a forecast where a product pays nothing, its error and its total are zero.
+- A product's five totals are compared exactly, before they're rounded, and a tie goes to the first forecast. The one that's shown is rounded away from zero to a hundredth of a percent, and only an exact match has no sign.
 - The worst errors are compared in billionths, rounded up, and a tie goes to the new selection.
 - Rule 4 holds even if `--stand-ins` asks for fewer than the old selection has, so the kept one may be larger than was asked.
 - `--stand-ins` is refused if it's below the number of products in the portfolio. The new selection has fewer than it asks for if more would only separate policies that pay alike in the fitting forecasts.
