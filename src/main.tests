@@ -84,6 +84,15 @@ test "a portfolio can come from a file" {
   expect Stdout.out.contains("\na       term      40  yes      1,000    10       1\n")
 }
 
+test "annuities that only start in year 55 are told apart" {
+  Fs.files["in"] = concat([header, "A,annuity,10,no,100000,55\nB,annuity,11,no,5,55\n"])
+  Env.arguments = ["in", "--stand-ins", "2"]
+  expect main() == 0
+  expect Stdout.out.contains("\nNew selection, by payout shape: 2 stand-ins for 2 policies\n")
+  expect Stdout.out.contains("\nworst           100.00%  0.00%\n")
+  expect Stdout.out.contains("\nworst         100.00%  0.00%\n")
+}
+
 test "a file that's missing or wrong is refused" {
   Fs.files["twice"] = concat([header, "a,term,40,no,1000,10\na,term,40,no,1000,10\n"])
   Fs.files["old"] = concat([header, "a,term,121,no,1000,10\n"])
