@@ -63,6 +63,12 @@ fn project(policies: [Policy], forecast: Forecast) -> Projection {
     asked == policies and identical(basis, forecast.basis()) and year_count == years
   }
 
+  // No term outlasts the years that are asked for, and everyone reaches the end of the mortality
+  // table within them.
+  claim before Legacy.project(asked, _, year_count) {
+    every policy in asked { policy.term <= year_count and policy.age + year_count >= 120 }
+  }
+
   claim if succeeds { Legacy.project returned result.payouts }
   claim if succeeds { Legacy.project never failed }
 

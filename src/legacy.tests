@@ -48,13 +48,15 @@ fn chance_of_dying(policy: Policy, forecast: Forecast, year: Int) -> F64 {
 }
 
 fn modeled_cents(policy: Policy, forecast: Forecast) -> List<F64> {
-  // The chance of being alive at the start of each year.
+  // The chance of being alive at the start of each year. The model has no last year of its own, and
+  // goes on until nobody is.
   var alive: List<F64> = [1.0]
-  for year in 0..50 {
+  while alive.last() != 0.0 {
+    year = alive.size - 1
     alive.push(alive[year] * (1.0 - chance_of_dying(policy, forecast, year)))
   }
 
-  List.filled_by(50, year => {
+  List.filled_by(alive.size - 1, year => {
     dies = alive[year] - alive[year + 1]
     not_lapsed = (1.0 - forecast.lapse).powi(year)
     prices = (1.0 + forecast.inflation).powi(year)
@@ -78,8 +80,9 @@ fn expect_modeled_payouts(policies: [Policy], forecast: Forecast) {
   payouts = project(policies, forecast).payouts
   for at, policy in policies {
     expected = modeled_cents(policy, forecast)
-    expect payouts[at].size == expected.size
-    for year, cents in expected { expect (F64(payouts[at][year]) - cents).abs() <= leeway }
+    for year in 0..max(payouts[at].size, expected.size) {
+      expect (F64(payouts[at].get(year) else 0) - (expected.get(year) else 0.0)).abs() <= leeway
+    }
   }
 }
 
@@ -93,8 +96,8 @@ test "any portfolio's payouts are the model's, in every year" (
 test "so are those at the ends of each range, in every forecast" {
   var policies = List<Policy>()
   for product in Product.all {
-    for age in [0, 40, 70, 71, 100, 119, 120] {
-      for term in [1, 2, 3, 49, 50, 51, 120] {
+    for age in [0, 1, 40, 70, 71, 100, 119, 120] {
+      for term in [1, 2, 3, 49, 50, 51, 119, 120] {
         for smoker in [false, true] {
           policies.push(Policy { id: "a", product, age, smoker, amount: 1_000_000_000, term })
         }

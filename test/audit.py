@@ -22,7 +22,7 @@ from model_points import Policy, make_up_policies
 
 Basis = namedtuple("Basis", "mortality improvement shock lapse inflation")
 
-YEARS = 50
+YEARS = 121  # By then even a newborn has died, so nothing can be paid later.
 FITTING = {
     "central": Basis(1, 0.01, 0, 0.04, 0.02),
     "short lives": Basis(1.25, 0, 0, 0.04, 0.02),
@@ -87,6 +87,7 @@ def chances_alive(age, smoker, basis):
         loading = basis.mortality * (2 if smoker else 1) * (1 + basis.shock if year in (0, 1) else 1)
         dies = 1 if age + year >= 120 else min(standard * loading * (1 - basis.improvement) ** year, 1)
         alive.append(alive[-1] * (1 - dies))
+    assert alive[-1] == 0
     return alive
 
 
@@ -155,6 +156,16 @@ def odd_policies(count, seed):
     return [Policy(f"X{number}", *map(rng.choice, choices)) for number in range(count)]
 
 
+def pensions(count, seed):
+    """Returns annuities that start at 67, for people who are still at work."""
+    rng = random.Random(seed)
+    ages = [rng.randint(22, 64) for _ in range(count)]
+    return [
+        Policy(f"R{number}", "annuity", age, rng.random() < 0.2, 100 * rng.randint(20, 200), 67 - age)
+        for number, age in enumerate(ages)
+    ]
+
+
 # At full size, the new selection should be far better on forecasts that it never saw.
 kept, old_error, new_error = audit(make_up_policies(10_000, 7))
 assert kept == "new" and new_error < old_error / 4, (float(old_error), float(new_error))
@@ -162,6 +173,7 @@ assert kept == "new" and new_error < old_error / 4, (float(old_error), float(new
 assert audit(make_up_policies(20, 1), stand_ins=3)[0] == "old"
 assert audit(make_up_policies(200, 2), stand_ins=200)[2] == 0
 assert audit([Policy("never-pays", "annuity", 120, False, 1, 1)]) == ("new", 0, 0)
+audit(pensions(2000, 1), stand_ins=60)
 for seed in range(8):
     audit(odd_policies(2**seed, seed))
 
