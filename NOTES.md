@@ -1,7 +1,7 @@
 # Notes
 
 ## Open questions
-- **Are 50 years enough?** A file may have a term of up to 120 years, but later payouts are left out with no warning. So annuities of 100,000 and of 5 that both start in year 55 pay alike, and share a stand-in with an error of 0.00%. The alternative is to project 120 years, which takes more time and memory.
+None.
 
 ## Rules that must always hold
 1. Every policy is represented exactly once.
@@ -11,6 +11,7 @@
 5. The held-out forecasts play no part in choosing.
 6. The error that's printed is the one we'd get by running those stand-ins with those weights.
 7. So are a product's printed error and total, and no other product can change them.
+8. No payout of a valid policy is left out of an error, however late it comes.
 
 ## Other rules
 - Unless `--stand-ins` gives another number, the new selection may have as many stand-ins as the old.
@@ -24,7 +25,7 @@
 - A printed error is rounded up to a hundredth of a percent. A portfolio that pays nothing has an error of 0.
 - The chance of dying in a year is 0.0005 + 0.00003 × 1.1^age, times the forecast's mortality, and doubled for a smoker. It falls by the forecast's improvement in every year after the first, and the shock raises it in the first two years only. It's never above 1, and it's 1 at age 120.
 - In a year, deaths come first, then payments to survivors, then lapses. A lapse pays nothing, and annuities don't lapse. Endowments and annuities grow with inflation from the second year, and term cover stays level.
-- A policy's payout in a year is rounded to a cent. Payouts aren't discounted, and those after the 50th year are left out.
+- A policy's payout in a year is rounded to a cent. Payouts aren't discounted.
 - The same policies in the same order always give the same report.
 - An age band's stand-in is the first of its policies that's nearest to the band's average amount.
 - Two ids are the same if they only differ in invisible characters, in which control character or kind of space they have, or in how an accent was typed. An id with nothing to see is blank. Capitals count, and so do look-alike letters from different alphabets.

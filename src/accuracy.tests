@@ -18,6 +18,7 @@ test "a year that's too high doesn't hide one that's too low" {
 
 test "one cent in a huge portfolio still counts" {
   expect error_with([0, 0], [[10_000_000_000_000], [9_999_999_999_999]]) == 1
+  expect error_with([0, 0], [[1_000_000_000_000_000], [999_999_999_999_999]]) == 1
 }
 
 test "a portfolio that pays nothing has no error" {

@@ -1,7 +1,8 @@
 // The forecasts, and what a portfolio pays under one.
 
-// How far ahead a projection looks.
-pub const years = 50
+// How far ahead a projection looks. No term is longer, and by then even a newborn has reached the
+// end of the mortality table.
+pub const years = 120
 
 // A selection is chosen on the fitting forecasts, and only judged on the held-out ones.
 pub type Purpose = fitting | held_out
@@ -39,8 +40,9 @@ pub fn Forecast.basis(self) -> Basis {
   }
 }
 
-// The limit is a hundred times the largest amount, which leaves room for inflation.
-pub type Cents = Int where 0 <= it <= 10_000_000_000_000
+// The limit is 10,000 times the largest amount. The highest inflation multiplies an amount by a
+// little over 3,000 by the last year.
+pub type Cents = Int where 0 <= it <= 1_000_000_000_000_000
 
 // What one policy is expected to pay in each year.
 pub type Payouts = [Cents; years]

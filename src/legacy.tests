@@ -1,4 +1,5 @@
 // These tests call the real Python module, unless they set an answer for it.
+import ./forecast { Cents }
 import ./helpers { portfolio_of }
 import ./policy { Product }
 
@@ -116,8 +117,14 @@ test "nobody outlives the mortality table" {
 
 test "the largest policy's payouts fit, in every forecast" {
   product = each(Product.all)
-  policy = Policy { id: "a", product, age: 0, smoker: false, amount: 1_000_000_000, term: years }
-  expect payouts_of(policy, each(Forecast.all))[years - 1] > 0
+  term = each(50, 90)
+  policy = Policy { id: "a", product, age: 0, smoker: false, amount: 1_000_000_000, term }
+  expect payouts_of(policy, each(Forecast.all))[term - 1] > 0
+}
+
+test "they'd fit even if nobody died or lapsed" {
+  grown = 1e11 * (1.0 + each(Forecast.all).inflation).powi(119)
+  expect Cents.of(grown.to_int() else panic("that's far below 2^63")) is not none
 }
 
 test "a wrong answer from Python is refused" {

@@ -36,8 +36,8 @@ for function in FUNCTIONS:
     expect_refusal(f"def {function}(*_): raise SystemExit(0)", UNUSABLE)
     expect_refusal(f"def {function}(*_): os._exit(0)", UNUSABLE)
 
-for payouts in ["[-0.01] * 50", "[1e11 + 0.01] * 50", "[1e30] * 50", "[1] * 49", "[1] * 51"]:
-    expect_refusal(f"def project(*_): return {payouts}", UNUSABLE)
+for payouts in ["[-0.01] * n", "[1e13 + 0.01] * n", "[1e30] * n", "[1] * (n - 1)", "[1] * (n + 1)", "[1] * 50"]:
+    expect_refusal(f"def project(policy, basis, n): return {payouts}", UNUSABLE)
 
 for stand_ins in ["[-1] * 5", "[None] * 5", "None"]:
     expect_refusal(f"def group_by_age_band(_): return {stand_ins}", UNUSABLE)
@@ -68,7 +68,7 @@ accepted = [(function, kind) for function in FUNCTIONS for kind in WRONG_KINDS i
 assert not accepted, accepted
 
 # Looping over payouts that are keyed by year would give the years.
-by_year = run_with("def project(*_): return dict.fromkeys(range(50), 1000.0)")
+by_year = run_with("def project(policy, basis, n): return dict.fromkeys(range(n), 1000.0)")
 assert (by_year.returncode, by_year.stdout) == (1, ""), by_year
 
 # A module that can't be imported stops the program before main, with the runtime's own code.
