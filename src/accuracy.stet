@@ -45,14 +45,15 @@ pub fn error(selection: Selection, projection: Projection) -> i128 {
   claim result == true_error(projection.payouts, selection.stand_ins)
 
   payouts = projection.payouts
+  actual = actual_totals(payouts)
+  estimated = weighted_totals(payouts, selection.stand_ins)
   var paid: i128 = 0, missed: i128 = 0
   for year in 0..years {
     invariant paid == paid_before(payouts, year)
     invariant missed == missed_before(payouts, selection.stand_ins, year)
 
-    actual = actual_total(payouts, year)
-    paid += actual
-    missed += (weighted_total(payouts, selection.stand_ins, year) - actual).abs()
+    paid += actual[year]
+    missed += (estimated[year] - actual[year]).abs()
   }
 
   // If the portfolio pays nothing, neither do its stand-ins.
@@ -60,9 +61,9 @@ pub fn error(selection: Selection, projection: Projection) -> i128 {
 }
 
 // No gap can hide: if the portfolio pays anything, a cent too much or too little in any year is an
-// error.
+// error, however late it comes.
 pub proof fn no_gap_is_hidden(payouts: [Payouts], stand_ins: [StandIn], year: Int) {
-  require 0 <= year < years, paid_before(payouts, years) > 0
+  require year >= 0, paid_before(payouts, years) > 0
   claim if estimate_for(payouts, stand_ins, year) != paid_in(payouts, year) {
     true_error(payouts, stand_ins) > 0
   }
@@ -80,22 +81,28 @@ pub proof fn error_is_within_a_billionth(payouts: [Payouts], stand_ins: [StandIn
     <= billionths * paid
 }
 
-fn actual_total(payouts: [Payouts], year: Int) -> i128 {
-  require 0 <= year < years
-  claim result == paid_in(payouts, year) and result >= 0
+fn actual_totals(payouts: [Payouts]) -> [i128; years] {
+  claim every year in 0..years { result[year] == paid_in(payouts, year) and result[year] >= 0 }
 
-  var total: i128 = 0
-  for policy in payouts { total += policy[year] }
-  total
+  var totals: [i128; years] = [0; years]
+  for policy in payouts { add_payouts(edit totals, policy, 1) }
+  totals
 }
 
-fn weighted_total(payouts: [Payouts], stand_ins: [StandIn], year: Int) -> i128 {
-  require 0 <= year < years
-  claim result == estimate_for(payouts, stand_ins, year)
+fn weighted_totals(payouts: [Payouts], stand_ins: [StandIn]) -> [i128; years] {
+  claim every year in 0..years { result[year] == estimate_for(payouts, stand_ins, year) }
 
-  var total: i128 = 0
-  for each in stand_ins { total += i128(each.weight) * payouts[each.policy][year] }
-  total
+  var totals: [i128; years] = [0; years]
+  for each in stand_ins { add_payouts(edit totals, payouts[each.policy], each.weight) }
+  totals
+}
+
+fn add_payouts(edit totals: [i128; years], payouts: Payouts, weight: Int) {
+  claim every year in 0..years {
+    totals[year] == (old totals)[year] + weight * (payouts.get(year) else 0)
+  }
+
+  for year, cents in payouts { totals[year] += i128(weight) * cents }
 }
 
 pub spec fn true_worst(projections: [Projection], stand_ins: [StandIn]) -> Int {

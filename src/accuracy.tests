@@ -21,6 +21,13 @@ test "one cent in a huge portfolio still counts" {
   expect error_with([0, 0], [[1_000_000_000_000_000], [999_999_999_999_999]]) == 1
 }
 
+test "a gap counts in whichever year it falls, even after the stand-in has stopped paying" {
+  var late = List.filled(each(2..=120), Cents(0))
+  late[0] = 45
+  late[late.size - 1] = 10
+  expect error_with([0, 0], [[45], late]) == whole / 10
+}
+
 test "a portfolio that pays nothing has no error" {
   expect error_with([0, 0], [[], []]) == 0 and error_with([], []) == 0
 }

@@ -48,8 +48,9 @@ pub fn choose(policies: [Policy], by_age: Selection, fitting: [Projection], coun
 fn select_by_shape(policies: [Policy], fitting: [Projection], count: Int) -> Selection {
   claim result.products == policies.map(policy => policy.product)
 
-  curves = List.filled_by(policies.size, policy => curve.of_policy(fitting, policy))
-  stand_in_of = exchange.stand_in_of_each(clusters.by_shape(policies, curves, count), curves)
+  span = curve.span_of(fitting)
+  curves = List.filled_by(policies.size, policy => curve.of_policy(fitting, policy, span))
+  stand_in_of = exchange.stand_in_of_each(clusters.by_shape(policies, curves, count), curves, span)
   Selection.checked(policies, stand_in_of)
     else panic("a stand-in is one of its own cluster, which has one product")
 }

@@ -1,4 +1,4 @@
-import ./forecast { Cents }
+import ./forecast { Cents, years }
 import ./helpers { portfolio_of, projection_of, selection_of }
 import ./policy { Product }
 
@@ -28,6 +28,19 @@ test "the worst error decides, and not the average" {
   // The old errors are 0% and 40%, and the new ones are 30% and 30%.
   fitting = [projection_of([[100], [70], [130]]), projection_of([[60], [70], [170]], :long_lives)]
   expect not choice_with([0, 0, 0], fitting, 1).keeps_old
+}
+
+type Short = List<Cents> where it.size <= 4
+
+test "leaving out the years after a policy's last payout doesn't change the new selection" (
+  drawn: List<(Product, Short, Short)>,
+  count: u8,
+) {
+  policies = portfolio_of(drawn.map(policy => policy.0))
+  rows = [drawn.map(policy => copy policy.1[..]), drawn.map(policy => copy policy.2[..])]
+  padded = rows.map(each => each.map(row => row + List.filled(years - row.size, Cents(0))))
+  expect select_by_shape(policies, rows.map(each => projection_of(each)), Int(count) % 8)
+    == select_by_shape(policies, padded.map(each => projection_of(each)), Int(count) % 8)
 }
 
 test "any portfolio gets a selection that's sound and no larger than was asked" (

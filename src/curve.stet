@@ -4,8 +4,31 @@ import ./forecast { Projection }
 // A policy's yearly payouts under each forecast, one forecast after another.
 pub type Curve = List<F64>
 
-pub fn of_policy(projections: [Projection], policy: Size) -> Curve {
-  projections.flat_map(projection => projection.payouts[policy].map(cents => F64(cents)))
+// How many years a curve needs for each forecast. Later ones would be zero in every curve, so
+// they'd take time and change nothing. There's always one, so that a curve can be cut into its
+// forecasts.
+pub fn span_of(projections: [Projection]) -> Size {
+  claim result >= 1
+  claim every projection in projections {
+    every payouts in projection.payouts { payouts.size <= result }
+  }
+
+  var span: Size = 1
+  for projection in projections {
+    for payouts in projection.payouts { span = max(span, payouts.size) }
+  }
+
+  span
+}
+
+pub fn of_policy(projections: [Projection], policy: Size, span: Size) -> Curve {
+  var curve = List.filled(projections.size * span, 0.0)
+  for at, projection in projections {
+    edit yearly = curve[at * span..(at + 1) * span]
+    for year, cents in projection.payouts[policy] { yearly[year] = F64(cents) }
+  }
+
+  curve
 }
 
 pub fn add_scaled(edit total: [F64], curve: [F64], factor: F64) {

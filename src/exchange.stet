@@ -2,7 +2,6 @@
 // exchanges stand-ins for other members for as long as that lowers the portfolio's worst error.
 import ./clusters { Members }
 import ./curve { Curve, add_scaled, average, squared_distance }
-import ./forecast { years }
 
 // A smaller gain could be rounding, and chasing it might never end.
 const least_gain = 1e-9
@@ -11,12 +10,13 @@ const least_gain = 1e-9
 type Fit {
   gaps: Curve,      // what the stand-ins pay, less what the portfolio does
   paid: List<F64>,  // the portfolio's total under each forecast
+  span: Size,       // the years that a curve has for each forecast
 }
 
 // Returns each policy's stand-in. `curves` is by policy, and `clusters` has each policy once.
-pub fn stand_in_of_each(clusters: [Members], curves: [Curve]) -> List<Size> {
+pub fn stand_in_of_each(clusters: [Members], curves: [Curve], span: Size) -> List<Size> {
   var stand_ins = clusters.map(members => most_typical(members, curves))
-  improve(edit stand_ins, clusters, curves)
+  improve(edit stand_ins, clusters, curves, span)
 
   var stand_in_of = List.filled(curves.size, Size(0))
   for at, members in clusters {
@@ -33,10 +33,10 @@ fn most_typical(members: Members, curves: [Curve]) -> Size {
 }
 
 // Goes round the clusters until no single exchange helps.
-fn improve(edit stand_ins: [Size], clusters: [Members], curves: [Curve]) {
+fn improve(edit stand_ins: [Size], clusters: [Members], curves: [Curve], span: Size) {
   if curves.is_empty() { return }
 
-  var fit = Fit.without_stand_ins(curves)
+  var fit = Fit.without_stand_ins(curves, span)
   for at, members in clusters { fit.add(curves[stand_ins[at]], members.size) }
 
   loop {
@@ -67,11 +67,11 @@ fn best_member(others: Fit, members: Members, curves: [Curve], current: Size) ->
   best
 }
 
-fn Fit.without_stand_ins(curves: [Curve]) -> Fit {
+fn Fit.without_stand_ins(curves: [Curve], span: Size) -> Fit {
   var gaps = List.filled(curves[0].size, 0.0)
   for payouts in curves { add_scaled(edit gaps, payouts, -1.0) }
-  paid = gaps.chunks(years).map(forecast => -forecast.sum())
-  Fit { gaps, paid }
+  paid = gaps.chunks(span).map(forecast => -forecast.sum())
+  Fit { gaps, paid, span }
 }
 
 fn Fit.add(edit self, payouts: [F64], weight: Int) { add_scaled(edit @gaps, payouts, F64(weight)) }
@@ -82,7 +82,7 @@ fn Fit.worst_error_with(self, payouts: [F64], weight: Int) -> F64 {
   var worst = 0.0
   for forecast, paid in @paid {
     var missed = 0.0
-    for at in forecast * years..(forecast + 1) * years {
+    for at in forecast * @span..(forecast + 1) * @span {
       missed += (@gaps[at] + F64(weight) * payouts[at]).abs()
     }
 

@@ -1,9 +1,14 @@
 import ./accuracy
-import ./forecast { Cents, Projection }
+import ./forecast { Cents, Projection, years }
 import ./helpers { portfolio_of, projection_of, selection_of }
 
 fn curves_of(projections: [Projection]) -> List<Curve> {
-  List.filled_by(projections[0].payouts.size, policy => curve.of_policy(projections, policy))
+  span = curve.span_of(projections)
+  List.filled_by(projections[0].payouts.size, policy => curve.of_policy(projections, policy, span))
+}
+
+fn exchanged_in(clusters: [Members], projections: [Projection]) -> List<Size> {
+  stand_in_of_each(clusters, curves_of(projections), curve.span_of(projections))
 }
 
 test "a typical policy is exchanged for one that makes up for another cluster's error" {
@@ -11,13 +16,13 @@ test "a typical policy is exchanged for one that makes up for another cluster's 
   curves = curves_of([projection_of([[10], [20], [30], [85], [100], [145]])])
   clusters: List<Members> = [[0, 1, 2], [3, 4, 5]]
   expect clusters.map(members => most_typical(members, curves)) == [1, 4]
-  expect stand_in_of_each(clusters, curves) == [2, 2, 2, 4, 4, 4]
+  expect stand_in_of_each(clusters, curves, 1) == [2, 2, 2, 4, 4, 4]
 }
 
 test "it's the worst forecast that counts" {
   // The second policy is exact under one forecast, but misses by 50% under the other.
-  curves = curves_of([projection_of([[600], [1000], [1400]]), projection_of([[10], [5], [15]])])
-  expect stand_in_of_each([[0, 1, 2]], curves) == [0, 0, 0]
+  projections = [projection_of([[600], [1000], [1400]]), projection_of([[10], [5], [15]])]
+  expect exchanged_in([[0, 1, 2]], projections) == [0, 0, 0]
 }
 
 // A projection in which nothing is paid before the year `start`.
@@ -26,13 +31,13 @@ fn deferred(rows: [List<Cents>], start: Size) -> Projection {
 }
 
 test "a gap counts in whichever year it falls" {
-  curves = curves_of([deferred([[10], [20], [30], [85], [100], [145]], each(0..years))])
-  expect stand_in_of_each([[0, 1, 2], [3, 4, 5]], curves) == [2, 2, 2, 4, 4, 4]
+  projection = deferred([[10], [20], [30], [85], [100], [145]], each(0..years))
+  expect exchanged_in([[0, 1, 2], [3, 4, 5]], [projection]) == [2, 2, 2, 4, 4, 4]
 }
 
 test "there may be no policies, or no payouts" {
-  expect stand_in_of_each([], []) == []
-  expect stand_in_of_each([[0, 1]], curves_of([projection_of([[], []])])) == [0, 0]
+  expect stand_in_of_each([], [], 1) == []
+  expect exchanged_in([[0, 1]], [projection_of([[], []])]) == [0, 0]
 }
 
 type Group = red | green | blue
@@ -58,7 +63,7 @@ test "by the exact measure, exchanging does no harm and leaves no exchange that 
     clusters.push(members)
   }
 
-  found = stand_in_of_each(clusters, curves)
+  found = exchanged_in(clusters, projections)
   var typical = copy found
   for members in clusters {
     for candidate in members {

@@ -44,8 +44,8 @@ pub fn Forecast.basis(self) -> Basis {
 // little over 3,000 by the last year.
 pub type Cents = Int where 0 <= it <= 1_000_000_000_000_000
 
-// What one policy is expected to pay in each year.
-pub type Payouts = [Cents; years]
+// What one policy is expected to pay in each year. It pays nothing after the list ends.
+pub type Payouts = List<Cents> where it.size <= years
 
 pub data Projection {
   forecast: Forecast,

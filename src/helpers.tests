@@ -1,4 +1,4 @@
-import ./forecast { Cents, Forecast, Payouts, Projection, years }
+import ./forecast { Cents, Forecast, Payouts, Projection }
 import ./policy { Policy, Product }
 import ./selection { Selection }
 
@@ -11,13 +11,7 @@ pub fn portfolio_of(products: [Product]) -> List<Policy> {
 
 // A projection with a row of payouts for each policy. The years after a row's end pay nothing.
 pub fn projection_of(rows: [List<Cents>], forecast: Forecast = :central) -> Projection {
-  payouts = rows.map(row => {
-    var padded: Payouts = [0; years]
-    for year, cents in row { padded[year] = cents }
-    padded
-  })
-
-  Projection { forecast, payouts }
+  Projection { forecast, payouts: rows.map(row => Payouts(row)) }
 }
 
 pub fn selection_of(policies: [Policy], stand_in_of: [Size]) -> Selection {

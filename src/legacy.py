@@ -19,10 +19,15 @@ def _listed(answer):
     return answer
 
 
-def _in_cents(payouts):
-    if bool in map(type, _listed(payouts)):
+def _cents_paid(policy, basis, year_count):
+    # Nobody outlives the module's mortality table, but it would still work through the years after that.
+    end = min(year_count, model_points.LAST_AGE + 1 - policy.age)
+    payouts = _listed(model_points.project(policy, basis, end))
+    if len(payouts) != end or bool in map(type, payouts):
         raise WrongAnswer.unusable()
-    return [round(100 * payout) for payout in payouts]
+    while end > 0 and payouts[end - 1] == 0:
+        end -= 1
+    return [round(100 * payout) for payout in payouts[:end]]
 
 
 def make_up_policies(count, seed):
@@ -31,7 +36,7 @@ def make_up_policies(count, seed):
 
 def project(policies, basis, year_count):
     old_basis = model_points.Basis(basis.mortality, basis.improvement, basis.shock, basis.lapse, basis.inflation)
-    return [_in_cents(model_points.project(_to_old(policy), old_basis, year_count)) for policy in policies]
+    return [_cents_paid(_to_old(policy), old_basis, year_count) for policy in policies]
 
 
 def group_by_age_band(policies):

@@ -10,7 +10,7 @@ pub port Legacy {
   make_up_policies(count: Int, seed: u64) readonly -> List<Policy>
     fails glue.LibraryError | WrongAnswer
 
-  // Returns each policy's payouts.
+  // Returns each policy's payouts, up to the last of these years in which it pays.
   project(policies: [Policy], basis: Basis, year_count: Size) readonly -> List<Payouts>
     fails glue.LibraryError | WrongAnswer
 

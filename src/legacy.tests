@@ -28,10 +28,10 @@ fn payouts_of(policy: Policy, forecast: Forecast) -> Payouts {
 // and 4% lapse in between.
 test "each product pays what its terms say" {
   term = Policy { id: "a", product: :term, age: 40, smoker: false, amount: 10_000, term: 2 }
-  expect payouts_of(term, :central)[..3] == [1858, 1891, 0]
+  expect payouts_of(term, :central) == [1858, 1891]
   expect payouts_of(Policy { ..term, smoker: true }, :central)[0] == 3716
   expect payouts_of(term, :pandemic)[0] == 2972
-  expect payouts_of(Policy { ..term, product: :endowment }, :central)[..3] == [1858, 977_381, 0]
+  expect payouts_of(Policy { ..term, product: :endowment }, :central) == [1858, 977_381]
   expect payouts_of(Policy { ..term, product: :annuity }, :central)[..2] == [0, 1_016_096]
 }
 
