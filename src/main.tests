@@ -161,6 +161,10 @@ test "held-out errors are printed, and change nothing" with Legacy = Misleading 
     stagflation   0.00%  100.00%
     worst         0.00%  100.00%
 
+    Each product at its worst on the held-out forecasts
+    product  old error  new error  old total  new total
+    term         0.00%    100.00%      0.00%   -100.00%
+
     Kept the new selection: the old one's worst error on the fitting forecasts isn't smaller.
 
     """
@@ -223,4 +227,20 @@ test "any one fitting forecast can keep the old selection, and no held-out one c
 
   kept = if fitting_forecasts.has(forecast) { "old" } else { "new" }
   expect Stdout.out.contains("\nKept the {kept} selection")
+}
+
+test "any one held-out forecast shows in the table of products, and no fitting one does" {
+  forecast = each(Forecast.all)
+  Env.arguments = ["--policies", "3"]
+  with Legacy = OneTells { forecast, rows: [[10], [20], [30]], by_age: [2, 2, 2] } {
+    expect main() == 0
+  }
+
+  row = if fitting_forecasts.has(forecast) {
+    "term         0.00%      0.00%      0.00%      0.00%"
+  } else {
+    "term        50.00%     50.00%    +50.00%    -50.00%"
+  }
+
+  expect Stdout.out.contains("new total\n{row}\n\nKept the ")
 }

@@ -1,10 +1,12 @@
 // Lays out what the command prints.
 import unicode
 import ./accuracy { error, whole, worst_error }
+import ./by_product
 import ./choice { Choice }
 import ./forecast { Projection }
-import ./policy { Policy }
+import ./policy { Policy, Product }
 import ./selection { Selection }
+import ./total { Total }
 
 pub fn summary(
   policies: [Policy],
@@ -27,6 +29,7 @@ pub fn summary(
       choice,
       held_out,
     ),
+    product_table(policies, choice, held_out),
     verdict,
   ]
   sections.join("\n")
@@ -85,6 +88,25 @@ fn error_table(title: Str, choice: Choice, projections: [Projection]) -> Text {
   "{title}\n" + unicode.format_table(rows, [:left, :right, :right])
 }
 
+fn product_table(policies: [Policy], choice: Choice, held_out: [Projection]) -> Text {
+  var rows: List<List<Text>> = [["product", "old error", "new error", "old total", "new total"]]
+  for product in Product.all {
+    if not policies.any(policy => policy.product == product) { continue }
+    by_age = by_product.worst(choice.by_age, held_out, product)
+    by_shape = by_product.worst(choice.by_shape, held_out, product)
+    rows.push([
+      product.name,
+      percent(by_age.error),
+      percent(by_shape.error),
+      signed_percent(by_age.total),
+      signed_percent(by_shape.total),
+    ])
+  }
+
+  "Each product at its worst on the held-out forecasts\n"
+    + unicode.format_table(rows, [:left, :right, :right, :right, :right])
+}
+
 // Rounds up, so that an error never looks smaller than it is, and 0.00% means an exact match.
 fn hundredths_of_percent(billionths: i128) -> i128 {
   require billionths >= 0
@@ -93,8 +115,21 @@ fn hundredths_of_percent(billionths: i128) -> i128 {
   (billionths * 10_000 + whole - 1) / whole
 }
 
-fn percent(billionths: i128) -> Text {
-  hundredths = hundredths_of_percent(billionths)
+// The size of a total, rounded away from zero.
+fn hundredths_off(total: Total) -> i128 {
+  claim (result - 1) * total.paid < total.excess.abs() * 10_000 <= result * total.paid
+
+  (total.excess.abs() * 10_000 + total.paid - 1) / total.paid
+}
+
+fn percent(billionths: i128) -> Text { as_percent(hundredths_of_percent(billionths)) }
+
+fn signed_percent(total: Total) -> Text {
+  sign = if total.excess > 0 { "+" } else if total.excess < 0 { "-" } else { "" }
+  "{sign}{as_percent(hundredths_off(total))}"
+}
+
+fn as_percent(hundredths: i128) -> Text {
   "{hundredths / 100}.{Int(hundredths % 100).zero_pad(2)}%"
 }
 
@@ -104,4 +139,13 @@ test percent {
   70_500_000    => "7.05%"
   70_500_001    => "7.06%"
   2_500_000_000 => "250.00%"
+}
+
+test signed_percent {
+  Total { excess: 0, paid: 7 }                  => "0.00%"
+  Total { excess: 1, paid: 9_000_000_000_000 }  => "+0.01%"
+  Total { excess: -1, paid: 9_000_000_000_000 } => "-0.01%"
+  Total { excess: -251, paid: 1000 }            => "-25.10%"
+  Total { excess: -1, paid: 3 }                 => "-33.34%"
+  Total { excess: 25, paid: 2 }                 => "+1250.00%"
 }

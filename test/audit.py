@@ -119,6 +119,10 @@ def yearly_totals(weights, basis):
     return [sum(year) for year in zip(*rows)]
 
 
+def percent(share):
+    return f"{math.ceil(abs(share) * 10_000) / 100:.2f}%"
+
+
 def checked_worst_errors(policies, selections, table, forecasts):
     """Returns each selection's worst error, having checked every printed one."""
     rows = {}
@@ -128,20 +132,44 @@ def checked_worst_errors(policies, selections, table, forecasts):
         rows[name] = [Fraction(gap, sum(actual)) if gap else 0 for gap in gaps]
     rows["worst"] = [max(column) for column in zip(*rows.values())]
 
-    expected = [[name, *(f"{math.ceil(error * 10_000) / 100:.2f}%" for error in row)] for name, row in rows.items()]
+    expected = [[name, *map(percent, row)] for name, row in rows.items()]
     assert [line.rsplit(None, 2) for line in table[2:]] == expected, (table, expected)
     return rows["worst"]
+
+
+def product_figures(product, policies, weights):
+    """Returns a product's worst error and its furthest total, by running only its policies and its stand-ins."""
+    own_policies = Counter(policy for policy in policies if policy.product == product)
+    own_weights = {policy: weight for policy, weight in weights.items() if policy.product == product}
+    errors, totals = [], []
+    for basis in HELD_OUT.values():
+        actual = yearly_totals(own_policies, basis)
+        gaps = [estimate - paid for estimate, paid in zip(yearly_totals(own_weights, basis), actual)]
+        errors.append(Fraction(sum(map(abs, gaps)), sum(actual)) if any(actual) else 0)
+        totals.append(Fraction(sum(gaps), sum(actual)) if any(actual) else 0)
+    total = max(totals, key=abs)
+    return percent(max(errors)), ("+" if total > 0 else "-" if total < 0 else "") + percent(total)
+
+
+def check_products(policies, selections, table):
+    expected = []
+    for product in ["term", "endowment", "annuity"]:
+        if any(policy.product == product for policy in policies):
+            errors, totals = zip(*(product_figures(product, policies, weights) for weights in selections))
+            expected.append([product, *errors, *totals])
+    assert [line.split() for line in table[2:]] == expected, (table, expected)
 
 
 def audit(policies, stand_ins=None):
     """Returns which selection was kept, and both worst held-out errors."""
     options = ["--stand-ins", str(stand_ins)] if stand_ins else []
-    members, old, new, fitting, held_out, [verdict] = run(saved(policies), *options)
+    members, old, new, fitting, held_out, products, [verdict] = run(saved(policies), *options)
     ids, old_ids, new_ids = zip(*(line.split() for line in members[2:]))
     assert list(ids) == [policy.id for policy in policies]
     selections = [checked_weights(policies, old, old_ids), checked_weights(policies, new, new_ids)]
     check_age_bands(policies, old_ids)
     assert len(selections[1]) <= (stand_ins or len(selections[0]))
+    check_products(policies, selections, products)
 
     old_worst, new_worst = checked_worst_errors(policies, selections, fitting, FITTING)
     kept = "old" if old_worst < new_worst else "new"
