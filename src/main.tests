@@ -84,15 +84,6 @@ test "a portfolio can come from a file" {
   expect Stdout.out.contains("\na       term      40  yes      1,000    10       1\n")
 }
 
-test "annuities that only start in year 55 are told apart" {
-  Fs.files["in"] = concat([header, "A,annuity,10,no,100000,55\nB,annuity,11,no,5,55\n"])
-  Env.arguments = ["in", "--stand-ins", "2"]
-  expect main() == 0
-  expect Stdout.out.contains("\nNew selection, by payout shape: 2 stand-ins for 2 policies\n")
-  expect Stdout.out.contains("\nworst           100.00%  0.00%\n")
-  expect Stdout.out.contains("\nworst         100.00%  0.00%\n")
-}
-
 test "a file that's missing or wrong is refused" {
   Fs.files["twice"] = concat([header, "a,term,40,no,1000,10\na,term,40,no,1000,10\n"])
   Fs.files["old"] = concat([header, "a,term,121,no,1000,10\n"])
@@ -243,4 +234,326 @@ test "any one held-out forecast shows in the table of products, and no fitting o
   }
 
   expect Stdout.out.contains("new total\n{row}\n\nKept the ")
+}
+
+test "of two totals that are as far from zero, the earlier forecast's is shown" {
+  Env.arguments = ["--policies", "2"]
+  Legacy.make_up_policies.answer_next(portfolio_of([:term, :term]))
+  high = projection_of([[30], [10]]).payouts
+  low = projection_of([[10], [30]]).payouts
+  (first, rest, shown) = each((high, low, "+50.00%"), (low, high, "-50.00%"))
+  for _ in 0..5 {
+    Legacy.project.answer_next(projection_of([[1], [1]]).payouts)
+  }
+
+  Legacy.project.answer_next(first)
+  for _ in 0..4 { Legacy.project.answer_next(rest) }
+  expect main() == 0
+  expect Stdout.out.contains("\nterm        50.00%     50.00%    {shown}    {shown}\n")
+}
+
+// Whole reports that the owner gave, for portfolios that the real module projects.
+fn report_for(rows: [Str], options: [Str] = []) -> Text {
+  Fs.files["in"] = concat([header, rows.join("\n"), "\n"])
+  Env.arguments = ["in"]
+  for option in options { Env.arguments.push(option) }
+  expect main() == 0
+  Stdout.out.utf8() else panic("a report is text")
+}
+
+test "annuities that only start in year 55 are told apart" {
+  rows = ["A,annuity,10,no,100000,55", "B,annuity,11,no,5,55"]
+  expect report_for(rows, ["--stand-ins", "2"]) == """
+    Old selection, by age band: 1 stand-in for 2 policies
+    policy  product  age  smoker   amount  term  weight
+    A       annuity   10  no      100,000    55       2
+
+    New selection, by payout shape: 2 stand-ins for 2 policies
+    policy  product  age  smoker   amount  term  weight
+    A       annuity   10  no      100,000    55       1
+    B       annuity   11  no            5    55       1
+
+    Errors on the fitting forecasts
+    forecast            old    new
+    central         100.00%  0.00%
+    short lives     100.00%  0.00%
+    long lives      100.00%  0.00%
+    many lapses     100.00%  0.00%
+    high inflation  100.00%  0.00%
+    worst           100.00%  0.00%
+
+    Errors on the held-out forecasts, which weren't used for choosing
+    forecast          old    new
+    pandemic      100.00%  0.00%
+    breakthrough  100.00%  0.00%
+    few lapses    100.00%  0.00%
+    deflation     100.00%  0.00%
+    stagflation   100.00%  0.00%
+    worst         100.00%  0.00%
+
+    Each product at its worst on the held-out forecasts
+    product  old error  new error  old total  new total
+    annuity    100.00%      0.00%   +100.00%      0.00%
+
+    Kept the new selection: the old one's worst error on the fitting forecasts isn't smaller.
+
+    """
+}
+
+test "pensions count for as long as they're paid" {
+  rows = [
+    "D1,annuity,25,no,4000,45", "D2,annuity,27,no,8000,40", "D3,annuity,28,no,4000,37",
+    "D4,annuity,29,no,8000,38",
+  ]
+  expect report_for(rows) == """
+    Old selection, by age band: 1 stand-in for 4 policies
+    policy  product  age  smoker  amount  term  weight
+    D1      annuity   25  no       4,000    45       4
+
+    New selection, by payout shape: 1 stand-in for 4 policies
+    policy  product  age  smoker  amount  term  weight
+    D4      annuity   29  no       8,000    38       4
+
+    Errors on the fitting forecasts
+    forecast           old     new
+    central         38.18%  32.35%
+    short lives     43.48%  35.30%
+    long lives      34.57%  30.35%
+    many lapses     38.18%  32.35%
+    high inflation  32.19%  27.28%
+    worst           43.48%  35.30%
+
+    Errors on the held-out forecasts, which weren't used for choosing
+    forecast         old     new
+    pandemic      38.17%  32.34%
+    breakthrough  34.41%  31.13%
+    few lapses    38.18%  32.35%
+    deflation     45.03%  38.28%
+    stagflation   31.18%  25.89%
+    worst         45.03%  38.28%
+
+    Each product at its worst on the held-out forecasts
+    product  old error  new error  old total  new total
+    annuity     45.03%     38.28%    -44.10%    +35.42%
+
+    Kept the new selection: the old one's worst error on the fitting forecasts isn't smaller.
+
+    """
+}
+
+test "the largest amount can grow for the longest time" {
+  rows = ["A,annuity,0,no,1000000000,120", "B,annuity,1,no,900000000,119"]
+  expect report_for(rows, ["--stand-ins", "2"]) == """
+    Old selection, by age band: 1 stand-in for 2 policies
+    policy  product  age  smoker         amount  term  weight
+    A       annuity    0  no      1,000,000,000   120       2
+
+    New selection, by payout shape: 2 stand-ins for 2 policies
+    policy  product  age  smoker         amount  term  weight
+    A       annuity    0  no      1,000,000,000   120       1
+    B       annuity    1  no        900,000,000   119       1
+
+    Errors on the fitting forecasts
+    forecast            old    new
+    central         100.00%  0.00%
+    short lives       0.00%  0.00%
+    long lives      100.00%  0.00%
+    many lapses     100.00%  0.00%
+    high inflation  100.00%  0.00%
+    worst           100.00%  0.00%
+
+    Errors on the held-out forecasts, which weren't used for choosing
+    forecast          old    new
+    pandemic      100.00%  0.00%
+    breakthrough  100.00%  0.00%
+    few lapses    100.00%  0.00%
+    deflation     100.00%  0.00%
+    stagflation     0.00%  0.00%
+    worst         100.00%  0.00%
+
+    Each product at its worst on the held-out forecasts
+    product  old error  new error  old total  new total
+    annuity    100.00%      0.00%    +15.64%      0.00%
+
+    Kept the new selection: the old one's worst error on the fitting forecasts isn't smaller.
+
+    """
+}
+
+test "each product's error is shown, though the portfolio's is smaller" {
+  rows = [
+    "T1,term,60,no,400000,2", "T2,term,61,no,350000,2", "T3,term,62,no,300000,2",
+    "E1,endowment,40,no,5000,1", "E2,endowment,41,no,1000,2", "E3,endowment,42,no,2000,1",
+  ]
+  expect report_for(rows) == """
+    Old selection, by age band: 2 stand-ins for 6 policies
+    policy  product    age  smoker   amount  term  weight
+    T2      term        61  no      350,000     2       3
+    E3      endowment   42  no        2,000     1       3
+
+    New selection, by payout shape: 2 stand-ins for 6 policies
+    policy  product    age  smoker   amount  term  weight
+    T1      term        60  no      400,000     2       3
+    E3      endowment   42  no        2,000     1       3
+
+    Errors on the fitting forecasts
+    forecast          old    new
+    central         6.10%  2.83%
+    short lives     5.05%  1.58%
+    long lives      7.28%  4.22%
+    many lapses     6.08%  2.82%
+    high inflation  6.19%  2.92%
+    worst           7.28%  4.22%
+
+    Errors on the held-out forecasts, which weren't used for choosing
+    forecast        old    new
+    pandemic      4.07%  0.41%
+    breakthrough  6.70%  3.53%
+    few lapses    6.12%  2.83%
+    deflation     6.02%  2.74%
+    stagflation   5.74%  2.41%
+    worst         6.70%  3.53%
+
+    Each product at its worst on the held-out forecasts
+    product    old error  new error  old total  new total
+    term           0.59%      5.06%     +0.59%     +5.06%
+    endowment     25.10%     25.10%    -25.10%    -25.10%
+
+    Kept the new selection: the old one's worst error on the fitting forecasts isn't smaller.
+
+    """
+}
+
+test "products are listed in their own order, and an exact total has no sign" {
+  rows = ["N,annuity,0,no,1000000000,1", "T,term,20,yes,150000,60", "E,endowment,5,no,30000,60"]
+  expect report_for(rows, ["--members"]) == """
+    Each policy's stand-ins
+    policy  old  new
+    N       N    N
+    T       T    T
+    E       E    E
+
+    Old selection, by age band: 3 stand-ins for 3 policies
+    policy  product    age  smoker         amount  term  weight
+    T       term        20  yes           150,000    60       1
+    E       endowment    5  no             30,000    60       1
+    N       annuity      0  no      1,000,000,000     1       1
+
+    New selection, by payout shape: 3 stand-ins for 3 policies
+    policy  product    age  smoker         amount  term  weight
+    T       term        20  yes           150,000    60       1
+    E       endowment    5  no             30,000    60       1
+    N       annuity      0  no      1,000,000,000     1       1
+
+    Errors on the fitting forecasts
+    forecast          old    new
+    central         0.00%  0.00%
+    short lives     0.00%  0.00%
+    long lives      0.00%  0.00%
+    many lapses     0.00%  0.00%
+    high inflation  0.00%  0.00%
+    worst           0.00%  0.00%
+
+    Errors on the held-out forecasts, which weren't used for choosing
+    forecast        old    new
+    pandemic      0.00%  0.00%
+    breakthrough  0.00%  0.00%
+    few lapses    0.00%  0.00%
+    deflation     0.00%  0.00%
+    stagflation   0.00%  0.00%
+    worst         0.00%  0.00%
+
+    Each product at its worst on the held-out forecasts
+    product    old error  new error  old total  new total
+    term           0.00%      0.00%      0.00%      0.00%
+    endowment      0.00%      0.00%      0.00%      0.00%
+    annuity        0.00%      0.00%      0.00%      0.00%
+
+    Kept the new selection: the old one's worst error on the fitting forecasts isn't smaller.
+
+    """
+}
+
+test "a product that pays nothing still has its row" {
+  rows = [
+    "N1,annuity,120,no,4000,1", "T1,term,30,no,100000,10", "T2,term,31,no,130000,10",
+    "T3,term,33,yes,250000,10",
+  ]
+  expect report_for(rows) == """
+    Old selection, by age band: 2 stand-ins for 4 policies
+    policy  product  age  smoker   amount  term  weight
+    T2      term      31  no      130,000    10       3
+    N1      annuity  120  no        4,000     1       1
+
+    New selection, by payout shape: 2 stand-ins for 4 policies
+    policy  product  age  smoker   amount  term  weight
+    T2      term      31  no      130,000    10       3
+    N1      annuity  120  no        4,000     1       1
+
+    Errors on the fitting forecasts
+    forecast           old     new
+    central         50.46%  50.46%
+    short lives     50.40%  50.40%
+    long lives      50.51%  50.51%
+    many lapses     50.44%  50.44%
+    high inflation  50.46%  50.46%
+    worst           50.51%  50.51%
+
+    Errors on the held-out forecasts, which weren't used for choosing
+    forecast         old     new
+    pandemic      50.38%  50.38%
+    breakthrough  50.49%  50.49%
+    few lapses    50.48%  50.48%
+    deflation     50.47%  50.47%
+    stagflation   50.40%  50.40%
+    worst         50.49%  50.49%
+
+    Each product at its worst on the held-out forecasts
+    product  old error  new error  old total  new total
+    term        50.49%     50.49%    -50.49%    -50.49%
+    annuity      0.00%      0.00%      0.00%      0.00%
+
+    Kept the new selection: the old one's worst error on the fitting forecasts isn't smaller.
+
+    """
+}
+
+test "the table of products is there when the old selection is kept" {
+  rows = ["T1,term,30,no,200000,20", "T2,term,45,no,150000,15", "T3,term,60,yes,100000,10"]
+  expect report_for(rows, ["--stand-ins", "1"]) == """
+    Old selection, by age band: 3 stand-ins for 3 policies
+    policy  product  age  smoker   amount  term  weight
+    T1      term      30  no      200,000    20       1
+    T2      term      45  no      150,000    15       1
+    T3      term      60  yes     100,000    10       1
+
+    New selection, by payout shape: 1 stand-in for 3 policies
+    policy  product  age  smoker   amount  term  weight
+    T2      term      45  no      150,000    15       3
+
+    Errors on the fitting forecasts
+    forecast          old     new
+    central         0.00%  59.77%
+    short lives     0.00%  59.55%
+    long lives      0.00%  59.81%
+    many lapses     0.00%  57.34%
+    high inflation  0.00%  59.77%
+    worst           0.00%  59.81%
+
+    Errors on the held-out forecasts, which weren't used for choosing
+    forecast        old     new
+    pandemic      0.00%  58.66%
+    breakthrough  0.00%  58.76%
+    few lapses    0.00%  61.95%
+    deflation     0.00%  60.46%
+    stagflation   0.00%  56.21%
+    worst         0.00%  61.95%
+
+    Each product at its worst on the held-out forecasts
+    product  old error  new error  old total  new total
+    term         0.00%     61.95%      0.00%    -37.19%
+
+    Kept the old selection: its worst error on the fitting forecasts is smaller.
+
+    """
 }
