@@ -4,8 +4,9 @@ import big
 import ./forecast { Payouts, Projection }
 import ./selection { Selection, StandIn }
 
-// The fraction `excess / paid`. It isn't rounded, so that two of them can be compared exactly.
-pub data Total { excess: i128, paid: i128 } where paid > 0
+// The fraction `excess / paid`. It isn't rounded, so that two of them can be compared exactly. It's
+// -100% if the stand-ins pay nothing.
+pub data Total { excess: i128, paid: i128 } where paid > 0 and excess >= -paid
 
 const zero = Total { excess: 0, paid: 1 }
 
@@ -15,14 +16,19 @@ pub spec fn all_estimated(payouts: [Payouts], stand_ins: [StandIn]) -> Int {
   stand_ins.sum(each => each.weight * (payouts.get(each.policy)?.sum() else 0))
 }
 
+// If the policies pay nothing, the total is zero.
+pub spec fn is_true_total(total: Total, payouts: [Payouts], stand_ins: [StandIn]) -> Bool {
+  if all_paid(payouts) == 0 {
+    total.excess == 0 and total.paid == 1
+  } else {
+    total.paid == all_paid(payouts)
+      and total.paid + total.excess == all_estimated(payouts, stand_ins)
+  }
+}
+
 pub fn total(selection: Selection, projection: Projection) -> Total {
   require projection.payouts.size == selection.stand_in_of.size
-  claim if all_paid(projection.payouts) == 0 {
-    result.excess == 0 and result.paid == 1
-  } else {
-    result.paid == all_paid(projection.payouts)
-      and result.paid + result.excess == all_estimated(projection.payouts, selection.stand_ins)
-  }
+  claim is_true_total(result, projection.payouts, selection.stand_ins)
 
   payouts = projection.payouts
   var paid: i128 = 0, estimated: i128 = 0

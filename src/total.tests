@@ -37,6 +37,6 @@ test "a tie goes to the first" {
 
 test "a cent breaks a tie, however large the portfolio is" {
   huge: i128 = 1_000_000_000_000_000_000_000_000_000_000
-  further = share(-huge - 1, huge)
-  expect furthest([share(huge, huge), further, share(huge, huge)]) == further
+  further = share(-huge - 1, 2 * huge)
+  expect furthest([share(huge, 2 * huge), further, share(huge, 2 * huge)]) == further
 }
