@@ -1,6 +1,6 @@
 // Judges a selection on one product alone, by the same measures as on the whole portfolio.
-import ./accuracy { estimate_for, missed_before, true_error, worst_error }
-import ./forecast { Payouts, Projection, years }
+import ./accuracy { true_error, worst_error }
+import ./forecast { Payouts, Projection }
 import ./policy { Product }
 import ./selection { Selection, StandIn }
 import ./total { Total, all_estimated, furthest, is_further, is_true_total, total }
@@ -83,12 +83,4 @@ proof fn others_add_nothing(
   spec own = own_stand_ins(stand_ins, products, product)
   claim true_error(payouts, stand_ins) == true_error(payouts, own)
   claim all_estimated(payouts, stand_ins) == all_estimated(payouts, own)
-
-  prove every year in 0..years {
-    estimate_for(payouts, stand_ins, year) == estimate_for(payouts, own, year)
-  }
-
-  prove every year in 0..=years {
-    missed_before(payouts, stand_ins, year) == missed_before(payouts, own, year)
-  }
 }
