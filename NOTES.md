@@ -1,21 +1,28 @@
 # Notes
 
 ## Open questions
-None.
+- With `--within`, a ceiling can leave the new selection nearer to the tolerances than the old one, or even within them, and yet with a larger error on the whole portfolio. The verdict is unchanged, so the old one is kept, and the run exits with 4. Should the search then accept a larger excess, if that gets the new one kept? It doesn't today.
 
 ## Rules that must always hold
 1. Every policy is represented exactly once.
 2. A policy's stand-in is an actual policy of the portfolio, of the same product type.
 3. A stand-in's weight is the number of policies that it stands for, so the weights are whole numbers that add up to the number of policies.
 4. The old selection is kept if its worst error on the fitting forecasts is smaller. So we never end up with a worse fit than we had.
-5. The held-out forecasts play no part in choosing.
+5. The held-out forecasts play no part in choosing, nor in how many stand-ins there are.
 6. The error that's printed is the one we'd get by running those stand-ins with those weights.
 7. So are a product's printed error and total, and no other product can change them.
 8. No payout of a valid policy is left out of an error, however late it comes.
+9. With `--within`, an exit code of 0 means that every product of the kept selection is within its tolerance on every fitting forecast. Without `--stand-ins`, a run never exits with 4.
 
 ## Other rules
-- Unless `--stand-ins` gives another number, the new selection may have as many stand-ins as the old.
-- Within a year, one product can offset another in the portfolio's error. The table of products shows that, but it only informs: the search and the verdict go by the whole portfolio's worst error on the fitting forecasts.
+- Without `--within`, and unless `--stand-ins` gives another number, the new selection may have as many stand-ins as the old.
+- Within a year, one product can offset another in the portfolio's error. The table of products shows that, but it only informs: the verdict goes by the whole portfolio's worst error on the fitting forecasts, and so does the search unless there's a `--within`.
+- A tolerance is 0 to 100, with a digit on each side of any point and at most two decimals, so `.5`, `5.`, `+5` and `5%` are refused. A list has no spaces, and names every product in the portfolio and no product twice. Whatever is wrong with a list, the message names the products that it leaves out.
+- A product is within tolerance if its own error is at most its tolerance on all five fitting forecasts. With `--within`, the new selection has as few stand-ins as the search can find that put every product within.
+- A product that has one stand-in under `--within` has the policy whose worst error is smallest, in billionths, or the first of those on a tie. If that's within tolerance, the product only gets more for the next rule.
+- If the old selection is over a tolerance, the new one gets more stand-ins until the old one no longer beats it.
+- With `--within`, `--stand-ins` is a ceiling that changes nothing if the new selection would fit under it anyway. Otherwise the largest excess of a product's error over its tolerance, in percentage points, is made as small as the search can.
+- If the kept selection is over a tolerance on the fitting forecasts, the whole report is written and the exit code is 4, or 3 if it couldn't be written. Being over on the held-out forecasts is only reported.
 - The table of products has a row for each product in the portfolio, in the order term, endowment, annuity. In a forecast where a product pays nothing, its error and its total are zero.
 - A product's five totals are compared exactly, before they're rounded, and a tie goes to the first forecast. The one that's shown is rounded away from zero to a hundredth of a percent, and only an exact match has no sign.
 - The worst errors are compared in billionths, rounded up, and a tie goes to the new selection.
