@@ -1,0 +1,76 @@
+test parse_percentage {
+  "0"      => 0
+  "5"      => 500
+  "1.5"    => 150
+  "1.05"   => 105
+  "0.01"   => 1
+  "007.50" => 750
+  "100"    => 10_000
+  "100.00" => 10_000
+}
+
+test "a percentage is only digits, with at most two decimals, up to 100" {
+  text = each(
+    "",
+    ".",
+    ".5",
+    "5.",
+    "2.125",
+    "2.000",
+    "100.01",
+    "101",
+    "-0",
+    "+5",
+    "5.-1",
+    "5.+1",
+    "5%",
+    " 5",
+    "5 ",
+    "1e1",
+    "1_0",
+    "1,5",
+    "1.2.",
+    "1..2",
+    "0x5",
+    "nan",
+    "５",
+    "184467440737095516.16",
+  )
+  expect parse(text, Product.all) fails Refusal { mistake: :bad_percentage, missing: [] }
+}
+
+test "every tolerance reads back, alone or in a list" (a: Tolerance, b: Tolerance, c: Tolerance) {
+  [x, y, z] = [a, b, c].map(each => "{each / 100}.{(each % 100).zero_pad(2)}") else panic("three")
+  expect Product.all.all(product => parse(x, Product.all).of(product) == a)
+
+  listed = parse("annuity={z},term={x},endowment={y}", Product.all)
+  expect listed.of(:term) == a and listed.of(:endowment) == b and listed.of(:annuity) == c
+}
+
+test "a list may name the products that the portfolio lacks, or leave them out" {
+  expect parse(each("annuity=1.5", "term=2,annuity=1.5"), [:annuity]).of(:annuity) == 150
+}
+
+fn refusal_of(text: Str, present: [Product]) -> Refusal? {
+  _ = parse(text, present) catch e { return e }
+  none
+}
+
+test "a wrong list is refused, with the products that it leaves out" {
+  (text, mistake, missing) = each<(Str, Mistake, List<Product>)>(
+    ("term=1", :incomplete, [:annuity]),
+    ("endowment=1", :incomplete, [:term, :annuity]),
+    ("term=1,annuity=1,term=1", :repeated, []),
+    ("term=1,annuity=1,endowment=1,endowment=2", :repeated, []),
+    ("term=1,term=2", :repeated, [:annuity]),
+    ("term=1,Annuity=1", :unknown_product, [:annuity]),
+    ("term=1, annuity=1", :unknown_product, [:annuity]),
+    ("term=1,annuity=1,=1", :unknown_product, []),
+    ("term=1,annuity=1,", :bad_item, []),
+    ("5,term=1", :bad_item, [:annuity]),
+    ("term=1,annuity=", :bad_percentage, []),
+    ("term=1=1,annuity=1", :bad_percentage, []),
+    ("term=1,annuity=1,endowment=101", :bad_percentage, []),
+  )
+  expect refusal_of(text, [:term, :annuity]) == Refusal { mistake, missing }
+}
