@@ -49,7 +49,7 @@ pub fn worst(selection: Selection, projections: [Projection], product: Product) 
 
 // The projection as it would be if no other product paid anything. A stand-in is a policy of the
 // product that it represents, so this silences the other products' stand-ins too.
-fn part_of(projection: Projection, products: [Product], product: Product) -> Projection {
+pub fn part_of(projection: Projection, products: [Product], product: Product) -> Projection {
   require projection.payouts.size == products.size
   claim result.payouts.size == products.size
   claim every at, payouts in result.payouts {

@@ -1,5 +1,9 @@
 // How large an error the actuary will accept in each product.
+import ./accuracy { true_error, whole }
+import ./by_product { own_stand_ins, part_of }
+import ./forecast { Projection }
 import ./policy { Product }
+import ./selection { Selection }
 
 // In hundredths of a percent.
 pub type Tolerance = Int where 0 <= it <= 10_000
@@ -7,6 +11,34 @@ pub type Tolerance = Int where 0 <= it <= 10_000
 pub data Tolerances { by_product: [Tolerance; 3] }
 
 pub fn Tolerances.of(self, product: Product) -> Tolerance { @by_product[Int(product)] }
+
+// A tolerance in the same unit as an error.
+pub fn in_billionths(tolerance: Tolerance) -> i128 { i128(tolerance) * whole / 10_000 }
+
+// Whether a product's own error is above its tolerance in any of these forecasts.
+pub fn Tolerances.is_over(
+  self,
+  selection: Selection,
+  projections: [Projection],
+  product: Product,
+) -> Bool {
+  require projections.size > 0
+
+  // A hundredth of a percent is 100,000 billionths.
+  spec products = selection.products
+  spec own = own_stand_ins(selection.stand_ins, products, product)
+  claim result == any projection in projections {
+    true_error(part_of(projection, products, product).payouts, own) > @of(product) * 100_000
+  }
+
+  by_product.worst(selection, projections, product).error > in_billionths(@of(product))
+}
+
+pub fn Tolerances.are_met(self, selection: Selection, projections: [Projection]) -> Bool {
+  claim result == every product: Product { not @is_over(selection, projections, product) }
+
+  not Product.all.any(product => @is_over(selection, projections, product))
+}
 
 pub table Mistake | message: Str {
   bad_percentage  | "takes percentages from 0 to 100, in digits, with at most two decimals"

@@ -1,3 +1,6 @@
+import ./forecast { Cents }
+import ./helpers { portfolio_of, projection_of, selection_of }
+
 test parse_percentage {
   "0"      => 0
   "5"      => 500
@@ -73,4 +76,27 @@ test "a wrong list is refused, with the products that it leaves out" {
     ("term=1,annuity=1,endowment=101", :bad_percentage, []),
   )
   expect refusal_of(text, [:term, :annuity]) == Refusal { mistake, missing }
+}
+
+test "an error may equal its tolerance, but not pass it by a cent" {
+  selection = selection_of(portfolio_of([:term, :term]), [0, 0])
+  cent = each(0, 1)
+  projection = projection_of([[Cents(525_000_000_000_000 + cent)], [475_000_000_000_000]])
+  expect parse("5", [:term]).are_met(selection, [projection]) == (cent == 0)
+}
+
+test "each product is held to its own tolerance, in every forecast" {
+  // In the odd forecast, the errors are 50% and 20%, and they cancel.
+  selection = selection_of(portfolio_of([:annuity, :term, :annuity, :term]), [0, 1, 0, 1])
+  var projections = List.filled(3, projection_of([[1], [1], [1], [1]]))
+  projections[each(0..3)] = projection_of([[40], [30], [60], [10]])
+  (text, over) = each<(Str, List<Product>)>(
+    ("0", [:term, :annuity]),
+    ("20", [:term]),
+    ("term=50,annuity=19.99", [:annuity]),
+    ("term=50,annuity=20", []),
+  )
+  tolerances = parse(text, [:term, :annuity])
+  expect Product.all.filter(product => tolerances.is_over(selection, projections, product)) == over
+  expect tolerances.are_met(selection, projections) == over.is_empty()
 }
