@@ -44,13 +44,21 @@ pub fn error(selection: Selection, projection: Projection) -> i128 {
   require projection.payouts.size == selection.stand_in_of.size
   claim result == true_error(projection.payouts, selection.stand_ins)
 
-  payouts = projection.payouts
-  actual = actual_totals(payouts)
-  estimated = weighted_totals(payouts, selection.stand_ins)
+  error_against(actual_totals(projection.payouts), projection.payouts, selection.stand_ins)
+}
+
+fn error_against(actual: [i128; years], payouts: [Payouts], stand_ins: [StandIn]) -> i128 {
+  proved require every year in 0..years {
+    actual[year] == paid_in(payouts, year) and actual[year] >= 0
+  }
+
+  claim result == true_error(payouts, stand_ins)
+
+  estimated = weighted_totals(payouts, stand_ins)
   var paid: i128 = 0, missed: i128 = 0
   for year in 0..years {
     invariant paid == paid_before(payouts, year)
-    invariant missed == missed_before(payouts, selection.stand_ins, year)
+    invariant missed == missed_before(payouts, stand_ins, year)
 
     paid += actual[year]
     missed += (estimated[year] - actual[year]).abs()
@@ -125,4 +133,39 @@ pub fn worst_error(selection: Selection, projections: [Projection]) -> i128 {
   for projection in projections { worst = max(worst, error(selection, projection)) }
 
   worst
+}
+
+// Returns the policy whose worst error is smallest if it stands for all `count` of them, or the
+// first of those on a tie. Unlike the search for several stand-ins, this can afford to be exact.
+pub fn best_alone(projections: [Projection], count: Size) -> Size {
+  require count > 0
+  require every projection in projections { projection.payouts.size == count }
+  claim result < count
+  claim every policy in 0..count {
+    true_worst(projections, [StandIn { policy: result, weight: count }])
+      <= true_worst(projections, [StandIn { policy, weight: count }])
+  }
+
+  actual = projections.map(projection => actual_totals(projection.payouts))
+  var best: Size = 0, lowest: i128 = 0
+  for policy in 0..count {
+    invariant best < count
+    invariant policy == 0
+      or lowest == true_worst(projections, [StandIn { policy: best, weight: count }])
+    invariant every earlier in 0..policy {
+      lowest <= true_worst(projections, [StandIn { policy: earlier, weight: count }])
+    }
+
+    alone = [StandIn { policy, weight: count }]
+    var worst: i128 = 0
+    for at, projection in projections {
+      invariant worst == true_worst(projections[..at], alone)
+
+      worst = max(worst, error_against(actual[at], projection.payouts, alone))
+    }
+
+    if policy == 0 or worst < lowest { (best, lowest) = (policy, worst) }
+  }
+
+  best
 }

@@ -54,3 +54,15 @@ test "matches a policy-by-policy model" (drawn: List<([Cents; 3], Bool)>) {
   actual = F64(error_with(stand_in_of, drawn.map(((row, _)) => copy row[..])))
   expect expected - 0.001 <= actual <= expected + 1.001
 }
+
+test "the policy that's best alone is judged by its worst forecast, and is the first on a tie" {
+  central = projection_of([[600], [1000], [1400]])
+  expect best_alone([central], 3) == 1
+  expect best_alone([central, projection_of([[10], [5], [15]])], 3) == 0
+  expect best_alone([projection_of([[1], [9], [9], [11], [20]])], 5) == 1
+}
+
+test "a policy that's exact alone beats one that's out by a cent" {
+  cents = 900_000_000_000_000
+  expect best_alone([projection_of([[cents - 1], [cents + 1], [cents]])], 3) == 2
+}
