@@ -20,6 +20,13 @@ const max_rounds = 20
 // Returns `count` clusters, or fewer if each already holds policies that pay alike. Products are
 // never mixed, so there's a cluster for each even if `count` is lower. `curves` is by policy.
 pub fn by_shape(policies: [Policy], curves: [Curve], count: Int) -> List<Members> {
+  Clustering.new(policies, curves).grow_to(count, curves)
+}
+
+// The clusters so far, for a caller that doesn't know yet how many it'll need.
+pub type Clustering { shapes: List<Curve>, clusters: List<Cluster> }
+
+pub fn Clustering.new(policies: [Policy], curves: [Curve]) -> Clustering {
   require curves.size == policies.size
 
   shapes = curves.map(payouts => shape_of(payouts))
@@ -29,18 +36,23 @@ pub fn by_shape(policies: [Policy], curves: [Curve], count: Int) -> List<Members
     clusters.push(cluster_of(members, shapes, curves))
   }
 
-  while clusters.size < count {
-    next = clusters.find_max_by(cluster => cluster.urgency) else break
-    if clusters[next].urgency == 0.0 { break }
-    if split(clusters[next].members, shapes) is some((first, second)) {
-      clusters[next] = cluster_of(first, shapes, curves)
-      clusters.push(cluster_of(second, shapes, curves))
+  Clustering { shapes, clusters }
+}
+
+// Carries on splitting, and returns what `by_shape` would for this count.
+pub fn Clustering.grow_to(edit self, count: Int, curves: [Curve]) -> List<Members> {
+  while @clusters.size < count {
+    next = @clusters.find_max_by(cluster => cluster.urgency) else break
+    if @clusters[next].urgency == 0.0 { break }
+    if split(@clusters[next].members, @shapes) is some((first, second)) {
+      @clusters[next] = cluster_of(first, @shapes, curves)
+      @clusters.push(cluster_of(second, @shapes, curves))
     } else {
-      clusters[next].urgency = 0.0
+      @clusters[next].urgency = 0.0
     }
   }
 
-  clusters.map(cluster => cluster.members)
+  @clusters.map(cluster => cluster.members)
 }
 
 // A shape has each year's share of the payouts, and then their size. Square roots keep one large

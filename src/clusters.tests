@@ -55,3 +55,14 @@ test "clusters share out the policies, never mix products, and use the count the
   products = Set.of(drawn.map(policy => policy.0)).size
   expect clusters.size == Int(count).clamp(products, Set.of(drawn).size)
 }
+
+test "growing a cluster at a time gives the same as asking for them all at once" (
+  drawn: List<(Product, Small, Small)>,
+) {
+  policies = portfolio_of(drawn.map(policy => policy.0))
+  curves: List<Curve> = drawn.map(policy => [F64(policy.1), F64(policy.2)])
+  var clustering = Clustering.new(policies, curves)
+  for count in 0..12 {
+    expect clustering.grow_to(count, curves) == by_shape(policies, curves, count)
+  }
+}
