@@ -1,0 +1,103 @@
+import ./by_product
+import ./helpers { portfolio_of, projection_of, selection_of }
+import ./tolerance { Tolerance }
+
+// Few different payouts, so that there are ties, and policies that pay alike or nothing.
+type Small = Int where 0 <= it <= 20
+data Drawn { product: Product, follows: Bool, first: [Small; 2], second: [Small; 2] }
+type Portfolio = List<Drawn> where 1 <= it.size <= 10
+
+data Case { policies: List<Policy>, by_age: Selection, fitting: List<Projection> }
+
+// In the old selection, each policy stands for itself, or follows the last one of its product.
+fn case_of(drawn: [Drawn]) -> Case {
+  var stand_in_of = List<Size>()
+  for at, policy in drawn {
+    last = drawn[..at].find_last_where(earlier => earlier.product == policy.product)
+    stand_in_of.push(if policy.follows and last is some(other) { stand_in_of[other] } else { at })
+  }
+
+  policies = portfolio_of(drawn.map(policy => policy.product))
+  fitting = [
+    projection_of(drawn.map(policy => [policy.first[0], policy.first[1]])),
+    projection_of(drawn.map(policy => [policy.second[0], policy.second[1]])),
+  ]
+  Case { by_age: selection_of(policies, stand_in_of), policies, fitting }
+}
+
+fn Case.select(self, tolerances: Tolerances, ceiling: Int = 1000) -> Selection {
+  select(@policies, @by_age, @fitting, tolerances, ceiling)
+}
+
+// It's 0 if every product is within tolerance.
+fn Case.largest_excess(self, selection: Selection, tolerances: Tolerances) -> i128 {
+  var largest: i128 = 0
+  for product in Product.all {
+    error = by_product.worst(selection, @fitting, product).error
+    largest = max(largest, error - 100_000 * tolerances.of(product))
+  }
+
+  largest
+}
+
+// A selection for every way of picking a rung from each ladder.
+fn Case.all_picks(self) -> List<Selection> {
+  var picks: List<List<Size>> = [@by_age.stand_in_of]
+  for product in Set.of(@by_age.products) {
+    var ladder = Ladder.new(@policies, @by_age, @fitting, product), longer = List<List<Size>>()
+    _ = ladder.reaches(@policies.size)
+    for level in 0..ladder.rungs.size {
+      for pick in picks {
+        var stand_in_of = copy pick
+        ladder.fill_in(level, edit stand_in_of)
+        longer.push(stand_in_of)
+      }
+    }
+
+    picks = longer
+  }
+
+  picks.map(pick => selection_of(@policies, pick))
+}
+
+test "any tolerances are met, with as few stand-ins as any rungs need" (
+  drawn: Portfolio,
+  tolerances: Tolerances,
+) {
+  case = case_of(drawn)
+  found = case.select(tolerances)
+  expect case.largest_excess(found, tolerances) == 0
+  expect case.all_picks().all(other => {
+    case.largest_excess(other, tolerances) > 0 or other.stand_ins.size >= found.stand_ins.size
+  })
+}
+
+test "a ceiling changes nothing that fits under it, and otherwise leaves the least excess" (
+  drawn: Portfolio,
+  tolerances: Tolerances,
+) {
+  case = case_of(drawn)
+  free = case.select(tolerances)
+  picks = case.all_picks()
+  for ceiling in Set.of(case.by_age.products).size..=drawn.size {
+    found = case.select(tolerances, ceiling)
+    expect found.stand_ins.size <= ceiling
+    expect found == free or free.stand_ins.size > ceiling
+    expect case.largest_excess(found, tolerances)
+      == picks
+        .filter(other => other.stand_ins.size <= ceiling)
+        .map(other => case.largest_excess(other, tolerances))
+        .min()
+  }
+}
+
+fn for_all(tolerance: Tolerance) -> Tolerances { Tolerances { by_product: [tolerance; 3] } }
+
+test "the last stand-in goes to the largest excess, and not to the largest error" {
+  // Alone, the term policies are out by 50% and the annuities by 20%.
+  policies = portfolio_of([:term, :term, :annuity, :annuity])
+  by_age = selection_of(policies, [0, 1, 2, 3])
+  case = Case { policies, by_age, fitting: [projection_of([[30], [10], [40], [60]])] }
+  expect case.select(for_all(500), 3).stand_in_of == [0, 1, 2, 2]
+  expect case.select(Tolerances { by_product: [4000, 0, 500] }, 3).stand_in_of == [0, 0, 2, 3]
+}
