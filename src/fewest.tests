@@ -60,16 +60,42 @@ fn Case.all_picks(self) -> List<Selection> {
   picks.map(pick => selection_of(@policies, pick))
 }
 
-test "any tolerances are met, with as few stand-ins as any rungs need" (
+// Whether the selection that would be kept is within tolerance, as well as the new one.
+fn Case.is_enough(self, selection: Selection, tolerances: Tolerances) -> Bool {
+  keeps_old = worst_error(@by_age, @fitting) < worst_error(selection, @fitting)
+  @largest_excess(selection, tolerances) == 0
+    and not (keeps_old and @largest_excess(@by_age, tolerances) > 0)
+}
+
+fn size_in(selection: Selection, product: Product) -> Int {
+  selection.stand_ins.count(each => selection.products[each.policy] == product)
+}
+
+test "any tolerances are met, and no product could do with a lower rung" (
   drawn: Portfolio,
   tolerances: Tolerances,
 ) {
   case = case_of(drawn)
   found = case.select(tolerances)
-  expect case.largest_excess(found, tolerances) == 0
-  expect case.all_picks().all(other => {
-    case.largest_excess(other, tolerances) > 0 or other.stand_ins.size >= found.stand_ins.size
-  })
+  expect case.is_enough(found, tolerances)
+  for other in case.all_picks() {
+    changed = Product.all.count(product => size_in(other, product) != size_in(found, product))
+    if changed == 1 and other.stand_ins.size < found.stand_ins.size {
+      expect not case.is_enough(other, tolerances)
+    }
+  }
+}
+
+test "unless the old selection would win, there are as few stand-ins as any rungs need" (
+  drawn: Portfolio,
+  tolerances: Tolerances,
+) {
+  case = case_of(drawn)
+  smallest = case.all_picks()
+      .filter(other => case.largest_excess(other, tolerances) == 0)
+      .min_by(other => other.stand_ins.size)
+    else panic("the top rungs have no error")
+  expect (case.select(tolerances) == smallest) == case.is_enough(smallest, tolerances)
 }
 
 test "a ceiling changes nothing that fits under it, and otherwise leaves the least excess" (
@@ -100,4 +126,24 @@ test "the last stand-in goes to the largest excess, and not to the largest error
   case = Case { policies, by_age, fitting: [projection_of([[30], [10], [40], [60]])] }
   expect case.select(for_all(500), 3).stand_in_of == [0, 1, 2, 2]
   expect case.select(Tolerances { by_product: [4000, 0, 500] }, 3).stand_in_of == [0, 0, 2, 3]
+}
+
+// The old selection has the term policies exactly, and is 20% out on a few cents of annuities. One
+// term policy is out by 1% alone, which is far more money.
+fn lopsided() -> Case {
+  policies = portfolio_of([:term, :term, :annuity, :annuity, :endowment, :endowment])
+  by_age = selection_of(policies, [0, 1, 2, 2, 4, 5])
+  Case { policies, by_age, fitting: [projection_of([[9900], [10_100], [4], [6], [99], [101]])] }
+}
+
+test "to beat an old selection that's over, only the product that needs more gets more" {
+  expect lopsided().select(for_all(500)).stand_in_of == [0, 1, 2, 3, 4, 4]
+}
+
+test "an old selection that's within tolerance is left to win" {
+  expect lopsided().select(for_all(2000)).stand_in_of == [0, 0, 2, 2, 4, 4]
+}
+
+test "under a ceiling, the tolerances come before beating the old selection" {
+  expect lopsided().select(for_all(500), 4).stand_in_of == [0, 0, 2, 3, 4, 4]
 }
