@@ -3,9 +3,16 @@ import ./accuracy { true_error, true_worst, worst_error }
 import ./clusters
 import ./curve
 import ./exchange
+import ./fewest
 import ./forecast { Projection }
 import ./policy { Policy }
 import ./selection { Selection }
+import ./tolerance { Tolerances }
+
+// What the new selection is to be.
+pub type Goal =
+  | best_fit(count: Int)               // as close as it can get with this many stand-ins
+  | within(Tolerances, ceiling: Int?)  // as small as it can get within these tolerances
 
 pub type Choice {
   pub readonly by_age: Selection,    // the old one
@@ -17,8 +24,7 @@ pub fn Choice.kept(self) -> read Selection {
   if @keeps_old { @by_age } else { @by_shape }
 }
 
-// `count` is how many stand-ins the new selection may have.
-pub fn choose(policies: [Policy], by_age: Selection, fitting: [Projection], count: Int) -> Choice
+pub fn choose(policies: [Policy], by_age: Selection, fitting: [Projection], goal: Goal) -> Choice
     uses nothing {
   // No caller can let a held-out forecast into the choice.
   proved require every projection in fitting { projection.forecast.purpose == :fitting }
@@ -37,12 +43,30 @@ pub fn choose(policies: [Policy], by_age: Selection, fitting: [Projection], coun
       and error <= true_worst(fitting, result.by_shape.stand_ins)
   }
 
-  by_shape = select_by_shape(policies, fitting, count)
-  Choice {
+  // Only a ceiling can leave either the new selection or the kept one over a tolerance.
+  claim if goal is :within(tolerances, none) {
+    tolerances.are_met(result.by_shape, fitting) and tolerances.are_met(result.kept(), fitting)
+  }
+
+  by_shape = match goal {
+    :best_fit(count) => select_by_shape(policies, fitting, count)
+    :within(tolerances, ceiling) =>
+      fewest.select(policies, by_age, fitting, tolerances, ceiling else policies.size)
+  }
+
+  choice = Choice {
     by_age,
     by_shape,
     keeps_old: worst_error(by_age, fitting) < worst_error(by_shape, fitting),
   }
+
+  if goal is :within(tolerances, none)
+      and not (tolerances.are_met(by_shape, fitting)
+        and tolerances.are_met(choice.kept(), fitting)) {
+    panic("with no ceiling, the search can go on until there's no error at all")
+  }
+
+  choice
 }
 
 fn select_by_shape(policies: [Policy], fitting: [Projection], count: Int) -> Selection {

@@ -107,7 +107,8 @@ fn run(options: Options) -> Text {
 
   by_age = legacy.age_band_selection(policies)
   fitting = legacy.project_all(policies, :fitting)
-  decided = choice.choose(policies, by_age, fitting, options.stand_ins else by_age.stand_ins.size)
+  goal = choice.Goal.best_fit(options.stand_ins else by_age.stand_ins.size)
+  decided = choice.choose(policies, by_age, fitting, goal)
   summary = report.summary(policies, decided, fitting, legacy.project_all(policies, :held_out))
   if options.members { "{report.member_table(policies, decided)}\n{summary}" } else { summary }
 }
