@@ -6,12 +6,13 @@ import glue
 import io
 import system
 import ./accuracy { true_worst }
-import ./choice
+import ./choice { Goal }
 import ./forecast { is_full_set }
 import ./legacy
-import ./policy { Policy }
+import ./policy { Policy, Product }
 import ./portfolio
 import ./report
+import ./tolerance { Tolerances }
 
 // The choice is made once, from Python's own selection and from its projections of the same
 // policies under all the fitting forecasts.
@@ -37,14 +38,14 @@ claim never uses legacy.Legacy except [
 ]
 
 // The report is of that choice, and of the same policies under every forecast.
-claim before report.summary(policies, decided, fitting, held_out) {
+claim before report.summary(policies, decided, fitting, held_out, _) {
   choice.choose(policies: policies, fitting: fitting) returned decided
     and legacy.project_all(policies, :held_out) returned held_out
     and is_full_set(held_out, :held_out)
 }
 
 // However it came about, what's reported as kept never fits worse than the old selection did.
-claim before report.summary(policies, decided, fitting, _) {
+claim before report.summary(policies, decided, fitting, _, _) {
   legacy.age_band_selection(policies) returned decided.by_age
     and is_full_set(fitting, :fitting)
     and true_worst(fitting, decided.kept().stand_ins)
@@ -55,17 +56,23 @@ type Count = Int where it >= 1
 
 // Picks a few weighted policies that reproduce a portfolio's projected payouts.
 data Options {
-  file: cli.File?,    // a CSV of id, product, age, smoker, amount and term
-  policies: Count?,   // with no FILE, how many policies to make up, if not 2000
-  seed: u64?,         // with no FILE, which made-up portfolio to use, if not 1
-  stand_ins: Count?,  // the most that the new selection may have, if not as many as the old
-  members: Bool,      // also list every policy with its stand-ins
+  file: cli.File?,   // a CSV of id, product, age, smoker, amount and term
+  policies: Count?,  // with no FILE, how many policies to make up, if not 2000
+  seed: u64?,        // with no FILE, which made-up portfolio to use, if not 1
+  // the most that the new selection may have, if not as many as the old, or as --within needs
+  stand_ins: Count?,
+  within: Text?,  // find few stand-ins within this percentage, as in 5 or term=2,annuity=1.5
+  members: Bool,  // also list every policy with its stand-ins
 }
   where file is none or (policies is none and seed is none),
     "--policies and --seed don't go with a FILE"
 
 Options is cli.Cli {
-  file as "FILE", policies as "--policies N", seed as "--seed N", stand_ins as "--stand-ins N"
+  file as "FILE",
+  policies as "--policies N",
+  seed as "--seed N",
+  stand_ins as "--stand-ins N",
+  within as "--within PERCENT"
 }
 
 type BadInput { message: Text }
@@ -75,9 +82,16 @@ fn read_portfolio(file: cli.File) -> List<Policy> {
   portfolio.parse(text) catch e { fail BadInput { message: "{file}: {e}" } }
 }
 
-fn run(options: Options) -> Text {
+fn read_tolerances(text: Str, products: [Product]) -> Tolerances {
+  tolerance.parse(text, products) catch e { fail BadInput { message: "--within {e.message()}" } }
+}
+
+// `is_over` is whether the kept selection is over a tolerance on the fitting forecasts.
+data Output { text: Text, is_over: Bool }
+
+fn run(options: Options) -> Output {
   // The report is of all the policies that were read or made up, and --members is of the same.
-  claim before report.summary(policies, _, _, _) {
+  claim before report.summary(policies, _, _, _, _) {
     portfolio.parse returned policies or legacy.made_up_portfolio returned policies
   }
 
@@ -87,9 +101,9 @@ fn run(options: Options) -> Text {
   claim if succeeds {
     any report.summary returned summary {
       if options.members {
-        any report.member_table returned members { result == "{members}\n{summary}" }
+        any report.member_table returned members { result.text == "{members}\n{summary}" }
       } else {
-        result == summary
+        result.text == summary
       }
     }
   }
@@ -100,17 +114,31 @@ fn run(options: Options) -> Text {
     legacy.made_up_portfolio(options.policies else 2000, options.seed else 1)
   }
 
-  products = Set.of(policies.map(policy => policy.product)).size
-  if options.stand_ins is some(asked) and asked < products {
-    fail BadInput { message: "--stand-ins must be at least {products}, one for each product" }
+  products = Product.all.filter(product => policies.any(policy => policy.product == product))
+  var tolerances: Tolerances? = none
+  if options.within is some(text) { tolerances = read_tolerances(text, products) }
+  if options.stand_ins is some(asked) and asked < products.size {
+    fail BadInput { message: "--stand-ins must be at least {products.size}, one for each product" }
   }
 
   by_age = legacy.age_band_selection(policies)
   fitting = legacy.project_all(policies, :fitting)
-  goal = choice.Goal.best_fit(options.stand_ins else by_age.stand_ins.size)
+  goal = match tolerances {
+    some(agreed) => Goal.within(agreed, options.stand_ins)
+    none => Goal.best_fit(options.stand_ins else by_age.stand_ins.size)
+  }
+
   decided = choice.choose(policies, by_age, fitting, goal)
-  summary = report.summary(policies, decided, fitting, legacy.project_all(policies, :held_out))
-  if options.members { "{report.member_table(policies, decided)}\n{summary}" } else { summary }
+  held_out = legacy.project_all(policies, :held_out)
+  summary = report.summary(policies, decided, fitting, held_out, tolerances)
+  Output {
+    text: if options.members {
+      "{report.member_table(policies, decided)}\n{summary}"
+    } else {
+      summary
+    },
+    is_over: tolerances is some(agreed) and not agreed.are_met(decided.kept(), fitting),
+  }
 }
 
 spec fn python_went_wrong() -> Bool {
@@ -125,7 +153,7 @@ fn main() -> u8 {
   // Once the options have been accepted, an exit code of 0 means that the whole report was written.
   claim not run called
     or result != 0
-    or any run returned output { io.write_stdout(output) returned _ }
+    or any run returned output { io.write_stdout(output.text) returned _ }
 
   options = cli.read<Options>("standins") catch e { return cli.report(e) }
   output = run(options) catch e {
@@ -136,6 +164,6 @@ fn main() -> u8 {
     }
   }
 
-  io.write_stdout(output) catch e { return io.report(3, "standins: output was lost: {e}") }
-  0
+  io.write_stdout(output.text) catch e { return io.report(3, "standins: output was lost: {e}") }
+  if output.is_over { 4 } else { 0 }
 }

@@ -253,11 +253,11 @@ test "of two totals that are as far from zero, the earlier forecast's is shown" 
 }
 
 // Whole reports that the owner gave, for portfolios that the real module projects.
-fn report_for(rows: [Str], options: [Str] = []) -> Text {
+fn report_for(rows: [Str], options: [Str] = [], exit_code: u8 = 0) -> Text {
   Fs.files["in"] = concat([header, rows.join("\n"), "\n"])
   Env.arguments = ["in"]
   for option in options { Env.arguments.push(option) }
-  expect main() == 0
+  expect main() == exit_code
   Stdout.out.utf8() else panic("a report is text")
 }
 
@@ -556,4 +556,50 @@ test "the table of products is there when the old selection is kept" {
     Kept the old selection: its worst error on the fitting forecasts is smaller.
 
     """
+}
+
+test "a wrong --within is refused before anything is projected, with each missing product" {
+  (within, message) = each(
+    ("-5", "takes percentages from 0 to 100, in digits, with at most two decimals"),
+    ("", "takes percentages from 0 to 100, in digits, with at most two decimals"),
+    ("endowment=5", "must name every product in the portfolio (missing: term, annuity)"),
+    ("term=5,endowment=5,anuity=5", "names something that isn't a product (missing: annuity)"),
+  )
+  Env.arguments = ["--policies", "50", "--within", within]
+  expect main() == 2 and Stdout.out == ""
+  expect Log.lines == ["standins: --within {message}"]
+  expect Legacy.project never called
+}
+
+test "one fitting forecast can call for more stand-ins, and a held-out one is only reported" {
+  forecast = each(Forecast.all)
+  Env.arguments = ["--policies", "3", "--within", "5"]
+  with Legacy = OneTells { forecast, rows: [[10], [10], [70]], by_age: [0, 0, 0] } {
+    expect main() == 0
+  }
+
+  (row, last) = if fitting_forecasts.has(forecast) {
+    ("2      5.00%    0.00%     0.00%", "Within tolerance on the held-out forecasts.")
+  } else {
+    ("1      5.00%    0.00%    66.67%", "Over tolerance on the held-out forecasts: term.")
+  }
+
+  expect Stdout.out.ends_with(" {row}\n\nWithin tolerance on the fitting forecasts.\n{last}\n")
+}
+
+test "under a ceiling, any one fitting forecast can make the exit code 4, and no held-out one can" {
+  forecast = each(Forecast.all)
+  Env.arguments = ["--policies", "3", "--within", "5", "--stand-ins", "1"]
+  with Legacy = OneTells { forecast, rows: [[10], [10], [70]], by_age: [0, 0, 0] } {
+    expect main() == if fitting_forecasts.has(forecast) { 4 } else { 0 }
+  }
+}
+
+test "the exit code goes by the kept selection, even if the new one is over" {
+  Env.arguments = ["--policies", "3", "--within", "5", "--stand-ins", "1"]
+  with Legacy = OneTells { forecast: :central, rows: [[10], [10], [70]], by_age: [0, 0, 2] } {
+    expect main() == 0
+  }
+
+  expect Stdout.out.contains("\nterm             2      5.00%    0.00%     0.00%\n")
 }

@@ -6,6 +6,7 @@ import ./choice { Choice }
 import ./forecast { Projection }
 import ./policy { Policy, Product }
 import ./selection { Selection }
+import ./tolerance { Tolerances }
 import ./total { Total }
 
 pub fn summary(
@@ -13,6 +14,7 @@ pub fn summary(
   choice: Choice,
   fitting: [Projection],
   held_out: [Projection],
+  tolerances: Tolerances?,
 ) -> Text {
   verdict = if choice.keeps_old {
     "Kept the old selection: its worst error on the fitting forecasts is smaller.\n"
@@ -20,7 +22,7 @@ pub fn summary(
     "Kept the new selection: the old one's worst error on the fitting forecasts isn't smaller.\n"
   }
 
-  sections = [
+  var sections: List<Text> = [
     stand_in_table("Old selection, by age band", policies, choice.by_age),
     stand_in_table("New selection, by payout shape", policies, choice.by_shape),
     error_table("Errors on the fitting forecasts", choice, fitting),
@@ -32,6 +34,14 @@ pub fn summary(
     product_table(policies, choice, held_out),
     verdict,
   ]
+  if tolerances is some(agreed) {
+    sections.push(tolerance_table(choice.kept(), agreed, fitting, held_out))
+    sections.push(
+      tolerance_line("fitting", choice.kept(), agreed, fitting)
+        + tolerance_line("held-out", choice.kept(), agreed, held_out)
+    )
+  }
+
   sections.join("\n")
 }
 
@@ -105,6 +115,39 @@ fn product_table(policies: [Policy], choice: Choice, held_out: [Projection]) -> 
 
   "Each product at its worst on the held-out forecasts\n"
     + unicode.format_table(rows, [:left, :right, :right, :right, :right])
+}
+
+fn tolerance_table(
+  kept: Selection,
+  tolerances: Tolerances,
+  fitting: [Projection],
+  held_out: [Projection],
+) -> Text {
+  var rows: List<List<Text>> = [["product", "stand-ins", "tolerance", "fitting", "held-out"]]
+  for product in Product.all {
+    if not kept.products.has(product) { continue }
+    rows.push([
+      product.name,
+      kept.stand_ins.count(each => kept.products[each.policy] == product).with_commas(),
+      as_percent(tolerances.of(product)),
+      percent(by_product.worst(kept, fitting, product).error),
+      percent(by_product.worst(kept, held_out, product).error),
+    ])
+  }
+
+  "The kept selection against its tolerances\n"
+    + unicode.format_table(rows, [:left, :right, :right, :right, :right])
+}
+
+fn tolerance_line(
+  purpose: Str,
+  kept: Selection,
+  tolerances: Tolerances,
+  projections: [Projection],
+) -> Text {
+  over = Product.all.filter(product => tolerances.is_over(kept, projections, product))
+  if over.is_empty() { return "Within tolerance on the {purpose} forecasts.\n" }
+  "Over tolerance on the {purpose} forecasts: {over.map(product => product.name).join(", ")}.\n"
 }
 
 // Rounds up, so that an error never looks smaller than it is, and 0.00% means an exact match.

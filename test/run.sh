@@ -18,3 +18,13 @@ grep -q 'no such file' err
 code=0
 "$PROGRAM" --policies 10 > /dev/full 2> err || code=$?
 test "$code" = 3
+
+# Being over a tolerance gives 4, unless the report was lost.
+code=0
+"$PROGRAM" --within 1 --stand-ins 3 > out || code=$?
+test "$code" = 4
+grep -qx 'Over tolerance on the fitting forecasts: term, endowment, annuity.' out
+
+code=0
+"$PROGRAM" --within 1 --stand-ins 3 > /dev/full 2> err || code=$?
+test "$code" = 3
