@@ -22,6 +22,7 @@ from model_points import Policy, make_up_policies
 
 Basis = namedtuple("Basis", "mortality improvement shock lapse inflation")
 
+PRODUCTS = ["term", "endowment", "annuity"]
 YEARS = 121  # By then even a newborn has died, so nothing can be paid later.
 FITTING = {
     "central": Basis(1, 0.01, 0, 0.04, 0.02),
@@ -46,10 +47,16 @@ def saved(policies):
     return "portfolio.csv"
 
 
+def run_for_code(*arguments):
+    """Returns the exit code, and the report's sections, each as a list of lines."""
+    result = subprocess.run([os.environ["PROGRAM"], "--members", *arguments], stdout=subprocess.PIPE, text=True)
+    return result.returncode, [section.splitlines() for section in result.stdout.split("\n\n")]
+
+
 def run(*arguments):
-    """Returns the report's sections, each as a list of lines."""
-    command = [os.environ["PROGRAM"], "--members", *arguments]
-    return [section.splitlines() for section in subprocess.check_output(command, text=True).split("\n\n")]
+    code, sections = run_for_code(*arguments)
+    assert code == 0, (arguments, code)
+    return sections
 
 
 def checked_weights(policies, table, stand_in_ids):
@@ -137,44 +144,95 @@ def checked_worst_errors(policies, selections, table, forecasts):
     return rows["worst"]
 
 
-def product_figures(product, policies, weights):
+def product_figures(product, policies, weights, forecasts):
     """Returns a product's worst error and its furthest total, by running only its policies and its stand-ins."""
     own_policies = Counter(policy for policy in policies if policy.product == product)
     own_weights = {policy: weight for policy, weight in weights.items() if policy.product == product}
     errors, totals = [], []
-    for basis in HELD_OUT.values():
+    for basis in forecasts.values():
         actual = yearly_totals(own_policies, basis)
         gaps = [estimate - paid for estimate, paid in zip(yearly_totals(own_weights, basis), actual)]
         errors.append(Fraction(sum(map(abs, gaps)), sum(actual)) if any(actual) else 0)
         totals.append(Fraction(sum(gaps), sum(actual)) if any(actual) else 0)
-    total = max(totals, key=abs)
-    return percent(max(errors)), ("+" if total > 0 else "-" if total < 0 else "") + percent(total)
+    return max(errors), max(totals, key=abs)
+
+
+def signed_percent(total):
+    return ("+" if total > 0 else "-" if total < 0 else "") + percent(total)
 
 
 def check_products(policies, selections, table):
     expected = []
-    for product in ["term", "endowment", "annuity"]:
+    for product in PRODUCTS:
         if any(policy.product == product for policy in policies):
-            errors, totals = zip(*(product_figures(product, policies, weights) for weights in selections))
-            expected.append([product, *errors, *totals])
+            errors, totals = zip(*(product_figures(product, policies, weights, HELD_OUT) for weights in selections))
+            expected.append([product, *map(percent, errors), *map(signed_percent, totals)])
     assert [line.split() for line in table[2:]] == expected, (table, expected)
 
 
-def audit(policies, stand_ins=None):
-    """Returns which selection was kept, and both worst held-out errors."""
-    options = ["--stand-ins", str(stand_ins)] if stand_ins else []
-    members, old, new, fitting, held_out, products, [verdict] = run(saved(policies), *options)
+def checked_report(policies, sections):
+    """Returns both selections, which was kept, and both worst held-out errors."""
+    members, old, new, fitting, held_out, products, [verdict] = sections
     ids, old_ids, new_ids = zip(*(line.split() for line in members[2:]))
     assert list(ids) == [policy.id for policy in policies]
     selections = [checked_weights(policies, old, old_ids), checked_weights(policies, new, new_ids)]
     check_age_bands(policies, old_ids)
-    assert len(selections[1]) <= (stand_ins or len(selections[0]))
     check_products(policies, selections, products)
 
     old_worst, new_worst = checked_worst_errors(policies, selections, fitting, FITTING)
     kept = "old" if old_worst < new_worst else "new"
     assert verdict.startswith(f"Kept the {kept} selection"), verdict
-    return kept, *checked_worst_errors(policies, selections, held_out, HELD_OUT)
+    return *selections, kept, *checked_worst_errors(policies, selections, held_out, HELD_OUT)
+
+
+def audit(policies, stand_ins=None):
+    """Returns which selection was kept, and both worst held-out errors."""
+    options = ["--stand-ins", str(stand_ins)] if stand_ins else []
+    old, new, *outcome = checked_report(policies, run(saved(policies), *options))
+    assert len(new) <= (stand_ins or len(old))
+    return tuple(outcome)
+
+
+def audit_within(policies, percentages, ceiling=None):
+    """Returns the new selection. There's a percentage for each of PRODUCTS."""
+    options = ["--within", ",".join(f"{product}={each}" for product, each in zip(PRODUCTS, percentages))]
+    options += ["--stand-ins", str(ceiling)] if ceiling else []
+    code, (*sections, table, closing) = run_for_code(saved(policies), *options)
+    old, new, verdict, _, _ = checked_report(policies, sections)
+    kept = old if verdict == "old" else new
+
+    rows, over = [], {"fitting": [], "held-out": []}
+    for product, percentage in zip(PRODUCTS, percentages):
+        if not any(policy.product == product for policy in policies):
+            continue
+        tolerance = Fraction(str(percentage)) / 100
+        rows.append([product, f"{sum(policy.product == product for policy in kept):,}", percent(tolerance)])
+        for purpose, forecasts in [("fitting", FITTING), ("held-out", HELD_OUT)]:
+            error, _ = product_figures(product, policies, kept, forecasts)
+            rows[-1].append(percent(error))
+            over[purpose] += [product] * (error > tolerance)
+        assert ceiling or product_figures(product, policies, new, FITTING)[0] <= tolerance
+
+    assert [line.split() for line in table[2:]] == rows, (table, rows)
+    assert closing == [
+        f"Over tolerance on the {purpose} forecasts: {', '.join(products)}."
+        if products
+        else f"Within tolerance on the {purpose} forecasts."
+        for purpose, products in over.items()
+    ], (closing, over)
+    assert code == (4 if over["fitting"] else 0)
+    assert len(new) <= ceiling if ceiling else code == 0
+    return new
+
+
+def check_lone_stand_ins(policies, selection):
+    """A product that has one stand-in has the best there is, to the billionth."""
+    for stand_in, weight in selection.items():
+        own = [policy for policy in policies if policy.product == stand_in.product]
+        if weight == len(own):
+            errors = [product_figures(stand_in.product, own, {policy: weight}, FITTING)[0] for policy in own]
+            billionths = [math.ceil(error * 10**9) for error in errors]
+            assert stand_in == own[billionths.index(min(billionths))], stand_in
 
 
 def odd_policies(count, seed):
@@ -204,6 +262,18 @@ assert audit([Policy("never-pays", "annuity", 120, False, 1, 1)]) == ("new", 0, 
 audit(pensions(2000, 1), stand_ins=60)
 for seed in range(8):
     audit(odd_policies(2**seed, seed))
+
+# The owner's targets for the default portfolio.
+assert len(audit_within(make_up_policies(2000, 1), [5, 5, 5])) <= 50
+assert len(audit_within(make_up_policies(2000, 1), [2, 2, 2])) <= 80
+
+# In portfolios this small, the old selection often wins until the new one has grown.
+for seed, percentages in enumerate([[100, 100, 100], [30, 0, 12.5], [0.01, 60, 3], [40, 40, 40]]):
+    for policies in [make_up_policies(24, seed), odd_policies(24, seed)]:
+        free = audit_within(policies, percentages)
+        check_lone_stand_ins(policies, free)
+        assert audit_within(policies, percentages, ceiling=len(free)) == free
+        audit_within(policies, percentages, ceiling=max(len(free) - 2, 3))
 
 # The policies that the program makes up for itself get the same report as they do from a file.
 assert run("--policies", "300", "--seed", "5") == run(saved(make_up_policies(300, 5)))
