@@ -28,3 +28,7 @@ grep -qx 'Over tolerance on the fitting forecasts: term, endowment, annuity.' ou
 code=0
 "$PROGRAM" --within 1 --stand-ins 3 > /dev/full 2> err || code=$?
 test "$code" = 3
+
+# The owner allows a minute for this, which needs nearly a stand-in for each policy.
+timeout 60 "$PROGRAM" --policies 10000 --within 0 > out
+grep -qx 'Within tolerance on the fitting forecasts.' out
