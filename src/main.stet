@@ -108,6 +108,29 @@ fn run(options: Options) -> Output {
     }
   }
 
+  // The tolerances are those of --within, and both the choice and the report are given them.
+  claim before report.summary(_, decided, _, _, tolerances) {
+    if options.within is some(text) {
+      tolerances is some(agreed)
+        and tolerance.parse(text, _) returned agreed
+        and choice.choose(goal: Goal.within(agreed, options.stand_ins)) returned decided
+    } else {
+      tolerances is none
+    }
+  }
+
+  // The run is over exactly when the reported selection is, on the fitting forecasts.
+  claim if succeeds {
+    any report.summary(_, decided, fitting, _, tolerances) returned _ {
+      result.is_over == (tolerances is some(agreed) and not agreed.are_met(decided.kept(), fitting))
+    }
+  }
+
+  // That takes both --within and a ceiling.
+  claim if succeeds and result.is_over {
+    options.within is not none and options.stand_ins is not none
+  }
+
   policies = if options.file is some(file) {
     read_portfolio(file)
   } else {
@@ -150,10 +173,13 @@ fn main() -> u8 {
   claim if python_went_wrong() { result == 1 and io.write_stdout never called }
   claim never uses Stdout except [io.write_stdout, cli.read, cli.report]
 
-  // Once the options have been accepted, an exit code of 0 means that the whole report was written.
-  claim not run called
-    or result != 0
-    or any run returned output { io.write_stdout(output.text) returned _ }
+  // Once the options have been accepted, an exit code of 0 or 4 means that the whole report was
+  // written, and it's 4 if the kept selection is over a tolerance.
+  claim not run called or (result != 0 and result != 4) or any run returned output {
+    io.write_stdout(output.text) returned _ and (result == 4) == output.is_over
+  }
+
+  claim result != 4 or run called
 
   options = cli.read<Options>("standins") catch e { return cli.report(e) }
   output = run(options) catch e {
