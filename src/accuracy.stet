@@ -149,7 +149,6 @@ pub fn best_alone(projections: [Projection], count: Size) -> Size {
   actual = projections.map(projection => actual_totals(projection.payouts))
   var best: Size = 0, lowest: i128 = 0
   for policy in 0..count {
-    invariant best < count
     invariant policy == 0
       or lowest == true_worst(projections, [StandIn { policy: best, weight: count }])
     invariant every earlier in 0..policy {
