@@ -147,3 +147,19 @@ test "an old selection that's within tolerance is left to win" {
 test "under a ceiling, the tolerances come before beating the old selection" {
   expect lopsided().select(for_all(500), 4).stand_in_of == [0, 0, 2, 3, 4, 4]
 }
+
+test "a step that turns out to be needless is taken back, even if it went above the ceiling" {
+  case = case_of([
+    Drawn { product: :term, follows: false, first: [0, 2], second: [3, 3] },
+    Drawn { product: :endowment, follows: false, first: [0, 0], second: [0, 0] },
+    Drawn { product: :annuity, follows: false, first: [0, 0], second: [0, 0] },
+    Drawn { product: :endowment, follows: false, first: [0, 1], second: [1, 2] },
+    Drawn { product: :annuity, follows: true, first: [0, 0], second: [1, 0] },
+    Drawn { product: :endowment, follows: false, first: [0, 1], second: [0, 4] },
+    Drawn { product: :term, follows: false, first: [0, 2], second: [3, 4] },
+  ])
+  tolerances = Tolerances { by_product: [770, 5000, 0] }
+  found = case.select(tolerances)
+  expect case.is_enough(found, tolerances) and found.stand_ins.size == 6
+  expect case.select(tolerances, 6) == found
+}
