@@ -1,7 +1,7 @@
 # Notes
 
 ## Open questions
-- With `--within`, a ceiling can leave the new selection nearer to the tolerances than the old one, or even within them, and yet with a larger error on the whole portfolio. The verdict is unchanged, so the old one is kept, and the run exits with 4. Should the search then accept a larger excess, if that gets the new one kept? It doesn't today.
+None.
 
 ## Rules that must always hold
 1. Every policy is represented exactly once.
@@ -13,6 +13,9 @@
 7. So are a product's printed error and total, and no other product can change them.
 8. No payout of a valid policy is left out of an error, however late it comes.
 9. With `--within`, an exit code of 0 means that every product of the kept selection is within its tolerance on every fitting forecast. Without `--stand-ins`, a run never exits with 4.
+10. The CSV's weights add up to the number of policies.
+11. Read back as a portfolio, each row of the CSV is the very policy that it names.
+12. The CSV never has more stand-ins than `--stand-ins` allows.
 
 ## Other rules
 - Without `--within`, and unless `--stand-ins` gives another number, the new selection may have as many stand-ins as the old.
@@ -21,13 +24,16 @@
 - A product is within tolerance if its own error is at most its tolerance on all five fitting forecasts. With `--within`, the new selection has as few stand-ins as the search can find that put every product within.
 - A product that has one stand-in under `--within` has the policy whose worst error is smallest, in billionths, or the first of those on a tie. If that's within tolerance, the product only gets more for the next rule.
 - If the old selection is over a tolerance, the new one gets more stand-ins until the old one no longer beats it.
-- With `--within`, `--stand-ins` is a ceiling that changes nothing if the new selection would fit under it anyway. Otherwise the largest excess of a product's error over its tolerance, in percentage points, is made as small as the search can.
-- If the kept selection is over a tolerance on the fitting forecasts, the whole report is written and the exit code is 4, or 3 if it couldn't be written. Being over on the held-out forecasts is only reported.
+- With `--within`, `--stand-ins` is a ceiling that changes nothing if the new selection would fit under it anyway. Otherwise the largest excess of a product's error over its tolerance, in percentage points, is made as small as the search can, even if a larger excess would get the new selection kept.
+- If the kept selection is over a tolerance on the fitting forecasts, the whole report or CSV is written and the exit code is 4, or 3 if it couldn't be written. Being over on the held-out forecasts is only reported.
 - The table of products has a row for each product in the portfolio, in the order term, endowment, annuity. In a forecast where a product pays nothing, its error and its total are zero.
 - A product's five totals are compared exactly, before they're rounded, and a tie goes to the first forecast. The one that's shown is rounded away from zero to a hundredth of a percent, and only an exact match has no sign.
 - The worst errors are compared in billionths, rounded up, and a tie goes to the new selection.
-- Rule 4 holds even if `--stand-ins` asks for fewer than the old selection has, so the kept one may be larger than was asked.
+- Rule 4 holds even if `--stand-ins` asks for fewer than the old selection has, so the kept one may be larger than was asked. With `--csv`, that run is refused with exit code 2, even if it's also over a tolerance. The new selection is never printed in its place.
 - `--stand-ins` is refused if it's below the number of products in the portfolio. The new selection has fewer than it asks for if more would only separate policies that pay alike in the fitting forecasts.
+- `--csv` prints the kept selection in place of the report, with a row for each stand-in in the portfolio's order. It's refused with `--members`.
+- In the CSV, an id is as it was read, and is only quoted if it has a comma, a quote or a line break, which is a line feed or a carriage return. One that looks like a formula or a number isn't marked.
+- With `--csv`, nothing is projected under the held-out forecasts, so Python can't fail on them.
 - A stand-in represents itself.
 - A printed error is rounded up to a hundredth of a percent. A portfolio that pays nothing has an error of 0.
 - The chance of dying in a year is 0.0005 + 0.00003 × 1.1^age, times the forecast's mortality, and doubled for a smoker. It falls by the forecast's improvement in every year after the first, and the shock raises it in the first two years only. It's never above 1, and it's 1 at age 120.
