@@ -1,12 +1,14 @@
 // standins [OPTIONS] [FILE]
 //
-// Reads the command line, asks the other modules for both selections, and prints the report.
+// Reads the command line, asks the other modules for both selections, and prints the report or the
+// CSV.
 import cli
 import glue
 import io
 import system
 import ./accuracy { true_worst }
-import ./choice { Goal }
+import ./choice { Choice, Goal }
+import ./export
 import ./forecast { is_full_set }
 import ./legacy
 import ./policy { Policy, Product }
@@ -63,9 +65,11 @@ data Options {
   stand_ins: Count?,
   within: Text?,  // find few stand-ins within this percentage, as in 5 or term=2,annuity=1.5
   members: Bool,  // also list every policy with its stand-ins
+  csv: Bool,      // in place of the report, print the kept selection as a CSV
 }
   where file is none or (policies is none and seed is none),
-    "--policies and --seed don't go with a FILE"
+    "--policies and --seed don't go with a FILE",
+    not (csv and members), "--csv doesn't go with --members"
 
 Options is cli.Cli {
   file as "FILE",
@@ -84,6 +88,20 @@ fn read_portfolio(file: cli.File) -> List<Policy> {
 
 fn read_tolerances(text: Str, products: [Product]) -> Tolerances {
   tolerance.parse(text, products) catch e { fail BadInput { message: "--within {e.message()}" } }
+}
+
+// The new selection is made to fit under the ceiling, but the old one may be kept in spite of it.
+fn kept_as_csv(policies: [Policy], decided: Choice, ceiling: Count?) -> Text {
+  size = decided.kept().stand_ins.size
+  if ceiling is some(allowed) and size > allowed {
+    if not decided.keeps_old { panic("the search keeps to --stand-ins") }
+    fail BadInput {
+      message: "--stand-ins allows {allowed}, but the old selection has {size}, "
+        + "and is kept because it fits better than the new one",
+    }
+  }
+
+  export.as_csv(policies, decided.kept())
 }
 
 // `is_over` is whether the kept selection is over a tolerance on the fitting forecasts.
@@ -152,6 +170,11 @@ fn run(options: Options) -> Output {
   }
 
   decided = choice.choose(policies, by_age, fitting, goal)
+  is_over = tolerances is some(agreed) and not agreed.are_met(decided.kept(), fitting)
+  if options.csv {
+    return Output { text: kept_as_csv(policies, decided, options.stand_ins), is_over }
+  }
+
   held_out = legacy.project_all(policies, :held_out)
   summary = report.summary(policies, decided, fitting, held_out, tolerances)
   Output {
@@ -160,7 +183,7 @@ fn run(options: Options) -> Output {
     } else {
       summary
     },
-    is_over: tolerances is some(agreed) and not agreed.are_met(decided.kept(), fitting),
+    is_over,
   }
 }
 

@@ -930,3 +930,58 @@ test "a list that leaves out a product is refused, and so is a third decimal" {
   expect report_for(rows, ["--within", within], exit_code: 2) == ""
   expect Log.lines.size == 1 and Log.lines[0].contains(named)
 }
+
+test "--csv prints the kept selection of made-up policies" with Legacy = Misleading {} {
+  Env.arguments = ["--policies", "3", "--csv"]
+  expect main() == 0 and Log.lines.is_empty()
+  expect Stdout.out == "{csv_header}P1,term,40,no,1000,10,3\n"
+  expect Legacy.project.calls.size == fitting_forecasts.size
+}
+
+const csv_header = "id,product,age,smoker,amount,term,weight\n"
+
+// The old selection has two stand-ins and no error, so it beats any that has one.
+fn old_has_two() -> OneTells {
+  OneTells { forecast: :central, rows: [[10], [10], [70]], by_age: [0, 0, 2] }
+}
+
+test "--csv prints the old selection if it's kept" with Legacy = old_has_two() {
+  Env.arguments = ["--policies", "3", "--csv", "--within", "100"]
+  if each(true, false) { Env.arguments += ["--stand-ins", "2"] }
+  expect main() == 0
+  expect Stdout.out == "{csv_header}P0,term,40,no,1000,10,2\nP2,term,40,no,1000,10,1\n"
+}
+
+test "--csv is refused if the kept selection has one stand-in too many"
+    with Legacy = old_has_two() {
+  Env.arguments = ["--policies", "3", "--csv", "--stand-ins", "1"]
+  if each(true, false) { Env.arguments += ["--within", "5"] }
+  expect main() == 2 and Stdout.out == ""
+  expect Log.lines == [
+    "standins: --stand-ins allows 1, but the old selection has 2, "
+      + "and is kept because it fits better than the new one",
+  ]
+}
+
+test "a selection that's too large for --csv is refused even if it's over a tolerance" {
+  is_csv = each(true, false)
+  Env.arguments = ["--policies", "20", "--within", "0", "--stand-ins", "3"]
+  if is_csv { Env.arguments.push("--csv") }
+  expect main() == if is_csv { 2 } else { 4 }
+  expect Stdout.out.is_empty() == is_csv
+}
+
+test "an old selection that's too large doesn't stop --csv if it loses" {
+  Env.arguments = ["--policies", "3", "--csv", "--stand-ins", "1"]
+  with Legacy = OneTells { forecast: :central, rows: [[10], [20], [30]], by_age: [0, 0, 2] } {
+    expect main() == 0
+  }
+
+  expect Stdout.out == "{csv_header}P1,term,40,no,1000,10,3\n"
+}
+
+test "--csv is refused with --members" {
+  Env.arguments = ["--csv", "--members"]
+  expect main() == 2 and Stdout.out == ""
+  expect Log.lines.any(line => line.contains("--csv doesn't go with --members"))
+}
