@@ -981,7 +981,90 @@ test "an old selection that's too large doesn't stop --csv if it loses" {
 }
 
 test "--csv is refused with --members" {
-  Env.arguments = ["--csv", "--members"]
-  expect main() == 2 and Stdout.out == ""
+  expect report_for(seven_policies, ["--csv", "--members"], exit_code: 2) == ""
   expect Log.lines.any(line => line.contains("--csv doesn't go with --members"))
+}
+
+// CSVs that the owner gave, for portfolios that the real module projects.
+const seven_policies: [Str] = [
+  "A1,annuity,69,no,3600,1", "T1,term,38,no,180000,20", "E1,endowment,34,no,27000,10",
+  "T2,term,45,no,165000,20", "A2,annuity,71,no,5200,1", "T3,term,45,no,275000,20",
+  "A3,annuity,69,no,7040,1",
+]
+
+test "the CSV's rows are in the portfolio's order" {
+  expect report_for(seven_policies, ["--csv", "--stand-ins", "3"]) == """
+    id,product,age,smoker,amount,term,weight
+    E1,endowment,34,no,27000,10,1
+    A2,annuity,71,no,5200,1,3
+    T3,term,45,no,275000,20,3
+
+    """
+}
+
+test "the CSV has each id as it was read, and quotes only those that need it" {
+  Fs.files["in"] = concat([
+    "term,branch,amount,smoker,age,product,id\n",
+    "1,north,5200,yes,69,annuity,\"Lee, A\"\n",
+    "20,north,1000000000,no,44,term,\"the \"\"big\"\" one\"\n",
+    "120,south,1,no,0,endowment,=1+2\n",
+    "\n",
+    "5,south, 150000 ,yes,30,term, 007 \n",
+    "2,east,12000,no,80,annuity,\"two\nlines\"\n",
+    "10,east,28000,yes,52,endowment,\"Zo\u{eb} B\"\n",
+  ])
+  Env.arguments = ["in", "--csv", "--stand-ins", "6"]
+  expect main() == 0
+  expect Stdout.out == """
+    id,product,age,smoker,amount,term,weight
+    "Lee, A",annuity,69,yes,5200,1,1
+    "the ""big"" one",term,44,no,1000000000,20,1
+    =1+2,endowment,0,no,1,120,1
+    007,term,30,yes,150000,5,1
+    "two
+    lines",annuity,80,no,12000,2,1
+    Zo\u{eb} B,endowment,52,yes,28000,10,1
+
+    """
+}
+
+test "--csv works with one tolerance" {
+  rows = [
+    "T1,term,31,no,100000,10", "T2,term,32,no,110000,10", "T3,term,33,no,120000,10",
+    "T4,term,41,no,90000,10",
+  ]
+  expect report_for(rows, ["--csv", "--within", "50"]) == """
+    id,product,age,smoker,amount,term,weight
+    T2,term,32,no,110000,10,3
+    T4,term,41,no,90000,10,1
+
+    """
+}
+
+test "--csv works with a tolerance for each product" {
+  rows = [
+    "A1,annuity,66,no,4000,1", "A2,annuity,66,no,5000,1", "A3,annuity,66,no,6100,1",
+    "E1,endowment,40,no,30000,5", "E2,endowment,41,no,30000,20",
+  ]
+  expect report_for(rows, ["--csv", "--within", "annuity=1,endowment=0"]) == """
+    id,product,age,smoker,amount,term,weight
+    A2,annuity,66,no,5000,1,3
+    E1,endowment,40,no,30000,5,1
+    E2,endowment,41,no,30000,20,1
+
+    """
+}
+
+test "a selection that's over a tolerance gets the whole CSV, and exit code 4" {
+  rows = ["T1,term,40,no,100000,10", "T2,term,42,no,200000,12", "T3,term,44,yes,160000,15"]
+  expect report_for(rows, ["--csv", "--within", "1", "--stand-ins", "1"], exit_code: 4) == """
+    id,product,age,smoker,amount,term,weight
+    T2,term,42,no,200000,12,3
+
+    """
+}
+
+test "the CSV needs a row for each product" {
+  expect report_for(seven_policies, ["--csv", "--stand-ins", "2"], exit_code: 2) == ""
+  expect Log.lines == ["standins: --stand-ins must be at least 3, one for each product"]
 }
