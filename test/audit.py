@@ -5,6 +5,7 @@ It only takes made-up policies from the old module. The payouts and the age band
 """
 
 import csv
+import io
 import math
 import os
 import random
@@ -42,7 +43,7 @@ HELD_OUT = {
 
 def saved(policies):
     """Returns the name of a file that holds the policies."""
-    with open("portfolio.csv", "w", newline="") as file:
+    with open("portfolio.csv", "w", newline="", encoding="utf-8") as file:
         csv.writer(file).writerows([Policy._fields, *policies])
     return "portfolio.csv"
 
@@ -235,6 +236,38 @@ def check_lone_stand_ins(policies, selection):
             assert stand_in == own[billionths.index(min(billionths))], stand_in
 
 
+def run_for_csv(*arguments):
+    """Returns the exit code, the output with its line breaks as they were written, and any message."""
+    result = subprocess.run([os.environ["PROGRAM"], "--csv", *arguments], capture_output=True)
+    return result.returncode, result.stdout.decode(), result.stderr.decode()
+
+
+def loaded(text):
+    """Returns each row's policy and weight, as a valuation model would read them."""
+    header, *rows = csv.reader(io.StringIO(text, newline=""), strict=True)
+    assert header == [*Policy._fields, "weight"] and text.endswith("\n")
+    return [
+        (Policy(name, product, int(age), {"yes": True, "no": False}[smoker], int(amount), int(term)), int(weight))
+        for name, product, age, smoker, amount, term, weight in rows
+    ]
+
+
+def audit_csv(policies, options, ceiling=None):
+    """Returns which selection the report keeps and the exit code of --csv, having compared the two runs."""
+    arguments = [saved(policies), *options, *(["--stand-ins", str(ceiling)] if ceiling else [])]
+    report_code, sections = run_for_code(*arguments)
+    old, new, verdict, _, _ = checked_report(policies, sections[:7])
+    kept = old if verdict == "old" else new
+
+    code, text, message = run_for_csv(*arguments)
+    if ceiling and len(kept) > ceiling:
+        assert (code, text) == (2, "") and "--stand-ins" in message, (arguments, code, message)
+    else:
+        assert (code, message) == (report_code, ""), (arguments, code, message)
+        assert loaded(text) == [(policy, kept[policy]) for policy in policies if policy in kept], arguments
+    return verdict, code
+
+
 def odd_policies(count, seed):
     """Returns policies at the ends of every range, with many ties."""
     choices = (["term", "endowment", "annuity"], [0, 64, 119, 120], [False, True], [1, 10**9], [1, 50, 51, 120])
@@ -278,3 +311,19 @@ for seed, percentages in enumerate([[100, 100, 100], [30, 0, 12.5], [0.01, 60, 3
 # The policies that the program makes up for itself get the same report as they do from a file.
 assert run("--policies", "300", "--seed", "5") == run(saved(make_up_policies(300, 5)))
 assert run() == run(saved(make_up_policies(2000, 1)))
+assert run_for_csv() == run_for_csv(saved(make_up_policies(2000, 1)))
+
+# The CSV has the selection that the report keeps, or is refused, whichever one that is.
+outcomes = {
+    audit_csv(policies, options, ceiling)
+    for policies in [make_up_policies(12, 1), make_up_policies(24, 2), odd_policies(24, 3)]
+    for options in [[], ["--within", "1"], ["--within", "100"]]
+    for ceiling in [None, 3, 10]
+}
+assert outcomes >= {("new", 0), ("new", 4), ("old", 0), ("old", 2)}, outcomes
+
+# Another reader of CSV gets back ids that the report can't show.
+names = ["a,b", '"c"', "d\ne", "f\rg", "h\r\ni", "\ufeffj", "k\u2028l", "m\x1b[0mn", "=o", "p\\", "e\u0301"]
+named = [policy._replace(id=name) for policy, name in zip(make_up_policies(len(names), 1), names)]
+code, text, _ = run_for_csv(saved(named), "--within", "0")
+assert code == 0 and loaded(text) == [(policy, 1) for policy in named], text

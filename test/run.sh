@@ -29,6 +29,14 @@ code=0
 "$PROGRAM" --within 1 --stand-ins 3 > /dev/full 2> err || code=$?
 test "$code" = 3
 
+code=0
+"$PROGRAM" --csv --within 1 --stand-ins 40 > /dev/full 2> err || code=$?
+test "$code" = 3
+
 # The owner allows a minute for this, which needs nearly a stand-in for each policy.
 timeout 60 "$PROGRAM" --policies 10000 --within 0 > out
 grep -qx 'Within tolerance on the fitting forecasts.' out
+
+# The weights add up when there are that many rows too.
+timeout 60 "$PROGRAM" --policies 10000 --within 0 --csv > out
+test "$(awk -F, 'NR > 1 { total += $7 } END { print total }' out)" = 10000
