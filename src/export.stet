@@ -5,6 +5,10 @@ import ./selection { Selection }
 const header = "id,product,age,smoker,amount,term,weight\n"
 
 pub fn as_csv(policies: [Policy], selection: Selection) -> Text {
+  // After the header, each stand-in has one row, with its own policy and weight, and that's all.
+  claim result
+    == header + selection.stand_ins.map(each => row(policies[each.policy], each.weight)).join("")
+
   var text = copy header
   for stand_in in selection.stand_ins { text.add(row(policies[stand_in.policy], stand_in.weight)) }
   text

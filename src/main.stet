@@ -54,6 +54,17 @@ claim before report.summary(policies, decided, fitting, _, _) {
       <= true_worst(fitting, decided.by_age.stand_ins)
 }
 
+// The CSV is of the selection that was kept, and of the policies that it was chosen from. So its
+// weights add up to their number, and it never fits worse than the old selection did.
+claim before export.as_csv(policies, selection) {
+  any choice.choose(chosen_from, by_age, fitting, _) returned decided {
+    chosen_from == policies
+      and selection == decided.kept()
+      and selection.stand_ins.sum(listed => listed.weight) == policies.size
+      and true_worst(fitting, selection.stand_ins) <= true_worst(fitting, by_age.stand_ins)
+  }
+}
+
 type Count = Int where it >= 1
 
 // Picks a few weighted policies that reproduce a portfolio's projected payouts.
@@ -92,6 +103,9 @@ fn read_tolerances(text: Str, products: [Product]) -> Tolerances {
 
 // The new selection is made to fit under the ceiling, but the old one may be kept in spite of it.
 fn kept_as_csv(policies: [Policy], decided: Choice, ceiling: Count?) -> Text {
+  // It's only refused if it has to be.
+  claim fails == (ceiling is some(allowed) and decided.kept().stand_ins.size > allowed)
+
   size = decided.kept().stand_ins.size
   if ceiling is some(allowed) and size > allowed {
     if not decided.keeps_old { panic("the search keeps to --stand-ins") }
@@ -115,8 +129,21 @@ fn run(options: Options) -> Output {
 
   claim before report.member_table(policies, decided) { report.summary(policies, decided) called }
 
-  // The output is the summary, after the members if they were asked for, and nothing else.
-  claim if succeeds {
+  // So is the CSV.
+  claim before export.as_csv(policies, _) {
+    portfolio.parse returned policies or legacy.made_up_portfolio returned policies
+  }
+
+  // With --csv, the output is the CSV and nothing else, with no more stand-ins than were allowed.
+  claim if succeeds and options.csv {
+    any export.as_csv(_, selection) returned text {
+      result.text == text
+        and if options.stand_ins is some(allowed) { selection.stand_ins.size <= allowed }
+    }
+  }
+
+  // Otherwise it's the summary, after the members if they were asked for, and nothing else.
+  claim if succeeds and not options.csv {
     any report.summary returned summary {
       if options.members {
         any report.member_table returned members { result.text == "{members}\n{summary}" }
@@ -138,9 +165,23 @@ fn run(options: Options) -> Output {
   }
 
   // The run is over exactly when the reported selection is, on the fitting forecasts.
-  claim if succeeds {
+  claim if succeeds and not options.csv {
     any report.summary(_, decided, fitting, _, tolerances) returned _ {
       result.is_over == (tolerances is some(agreed) and not agreed.are_met(decided.kept(), fitting))
+    }
+  }
+
+  // The same goes for the selection in the CSV, and the tolerances of --within.
+  claim if succeeds and options.csv {
+    any choice.choose(_, _, fitting, goal) returned decided {
+      if options.within is some(text) {
+        goal is :within(agreed, ceiling)
+          and tolerance.parse(text, _) returned agreed
+          and ceiling == options.stand_ins
+          and result.is_over == not agreed.are_met(decided.kept(), fitting)
+      } else {
+        not result.is_over
+      }
     }
   }
 
@@ -196,8 +237,8 @@ fn main() -> u8 {
   claim if python_went_wrong() { result == 1 and io.write_stdout never called }
   claim never uses Stdout except [io.write_stdout, cli.read, cli.report]
 
-  // Once the options have been accepted, an exit code of 0 or 4 means that the whole report was
-  // written, and it's 4 if the kept selection is over a tolerance.
+  // Once the options have been accepted, an exit code of 0 or 4 means that the whole report or CSV
+  // was written, and it's 4 if the kept selection is over a tolerance.
   claim not run called or (result != 0 and result != 4) or any run returned output {
     io.write_stdout(output.text) returned _ and (result == 4) == output.is_over
   }
