@@ -30,3 +30,32 @@
        C,term,60,yes,3000,5,"
 
 Two other gaps were seen, and earlier tickets have accepted both. An id such as `=1+2` goes into the CSV as it is. A file that's cut inside its last number is accepted, so a term of 20 becomes 2.
+
+## 2027-01-09, at ceb7378
+A second review of the same code, which looked where the first didn't. **One small bug, in ids.** No wrong weight, error or verdict was found.
+
+### Bug
+**An id that only differs from another in invisible direction characters is accepted, and so is one that has nothing else.** They can come with pasted text.
+
+    printf 'id,product,age,smoker,amount,term\nP1,term,40,no,100000,10\n\342\200\252P1\342\200\254,term,50,no,200000,20\n\342\200\254,term,60,no,300000,5\n' > ids.csv
+    tmp/main ids.csv --csv
+
+- **The input:** the second id is `P1` between U+202A and U+202C, and the third is U+202C alone.
+- **The right answer:** exit code 2, for either row. NOTES.md says that two ids are the same if they only differ in invisible characters, and that an id with nothing to see is blank. With U+200E in their place, each row is refused.
+- **What it did:** it exited with 0 and no warning. The CSV has two rows that look like `P1`, and one that seems to have no id. So a policy that's entered twice in that way is counted twice. U+202A to U+202E and U+2066 to U+2069 all get through, and so does U+2800, the blank Braille cell.
+
+The report shows the direction characters as `�`, so there the ids can be told apart, and src/policy.tests counts U+202E as visible. The CSV writes them as they were read.
+
+### What was tried
+- 4,000 generated files that mix quoting, padding, blank rows, line endings, spare columns and awkward ids. Each gave the expected CSV byte for byte, or named the line of a planted mistake. Also Unicode's format characters in an id, one at a time.
+- 40 portfolios with a known answer, made of copies of 5 to 200 policies. Each gave exactly those policies and their counts, with `--within 0`, `--stand-ins` or both.
+- For time and exit codes, about 2,100 runs on books of 4,000 to 33,000 policies, such as single cohorts, group cover, whole life, children's plans and a few huge amounts. None took a minute. 500,000 made-up policies took about 3 minutes and 3.5 GB, and 1,200,000 with `--csv` about 5 minutes and 8.5 GB.
+- About 7,800 runs that raise `--stand-ins` one at a time, with and without `--within`.
+- Interrupting, pausing or killing the program, killing Python, eight runs at once, a file replaced during a run, slow pipes at either end, closed descriptors, an empty environment, one core, and a moved or linked program. Each run gave the usual output, or failed with none, and the signals left no process behind.
+
+### For the owner to decide
+The first review's five still stand. These also work as documented:
+
+6. **Allowing more stand-ins can give a worse fit, or get `--csv` refused.** `--policies 20 --seed 2 --csv` prints 4 rows with `--stand-ins 4`. With `--stand-ins 5` it exits with 2, though those 4 rows would do: they're out by 32.58%, the old selection by 34.91%, and the new 5 by 37.44%. That happened at some size for 12 of 120 small portfolios. On the default portfolio, 25 stand-ins are out by 4.95%, and 26 by 7.08%. Should `--stand-ins N` take the best selection of any size up to N?
+7. **Without `--within`, the CSV can be far out on one product, and nothing says so.** For each of the seeds 1 to 8, at the default size, the exported endowments pay 49% to 59% too little in their worst fitting forecast, and the term cover 14% to 42% too much. The report has a table that shows such gaps, but `--csv` just exits with 0. Should it print each product's error on standard error?
+8. **Running out of memory can end in a panic, with exit code 101.** `STET_MEMORY=20MB tmp/main --policies 20000` shows it. There's no output, and the message names memory, but README.md doesn't list that code. Should it?
