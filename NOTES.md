@@ -16,6 +16,7 @@ None.
 10. The CSV's weights add up to the number of policies.
 11. Read back as a portfolio, each row of the CSV is the very policy that it names.
 12. The CSV never has more stand-ins than `--stand-ins` allows.
+13. The errors given with a CSV are those we'd get by running its rows with their weights.
 
 ## Other rules
 - Without `--within`, and unless `--stand-ins` gives another number, the new selection may have as many stand-ins as the old.
@@ -33,6 +34,9 @@ None.
 - `--stand-ins` is refused if it's below the number of products in the portfolio. The new selection has fewer than it asks for if more would only separate policies that pay alike in the fitting forecasts.
 - `--csv` prints the kept selection in place of the report, with a row for each stand-in in the portfolio's order. It's refused with `--members`.
 - In the CSV, an id is as it was read, and is only quoted if it has a comma, a quote or a line break, which is a line feed or a carriage return. One that looks like a formula or a number isn't marked.
+- After a CSV, standard error has a line for each of its products, in the order term, endowment, annuity. It gives the product's own worst fitting error in the kept selection, and its tolerance if it's over that.
+- A file's `weight` column, in any capitals, is ignored like any other spare one, but a run that writes a report or a CSV says so once on standard error, before any lines on products.
+- Those warnings only come once the whole output has been written. They never change it or the exit code, even if they can't be written themselves.
 - With `--csv`, nothing is projected under the held-out forecasts, so Python can't fail on them.
 - A stand-in represents itself.
 - A printed error is rounded up to a hundredth of a percent. A portfolio that pays nothing has an error of 0.
