@@ -118,8 +118,11 @@ fn kept_as_csv(policies: [Policy], decided: Choice, ceiling: Count?) -> Text {
   export.as_csv(policies, decided.kept())
 }
 
-// `is_over` is whether the kept selection is over a tolerance on the fitting forecasts.
-data Output { text: Text, is_over: Bool }
+data Output {
+  text: Text,
+  warnings: List<Text>,  // for standard error, once the text has been written
+  is_over: Bool,         // whether the kept selection is over a tolerance on the fitting forecasts
+}
 
 fn run(options: Options) -> Output {
   // The report is of all the policies that were read or made up, and --members is of the same.
@@ -213,7 +216,11 @@ fn run(options: Options) -> Output {
   decided = choice.choose(policies, by_age, fitting, goal)
   is_over = tolerances is some(agreed) and not agreed.are_met(decided.kept(), fitting)
   if options.csv {
-    return Output { text: kept_as_csv(policies, decided, options.stand_ins), is_over }
+    return Output {
+      text: kept_as_csv(policies, decided, options.stand_ins),
+      warnings: report.product_errors(decided.kept(), fitting, tolerances),
+      is_over,
+    }
   }
 
   held_out = legacy.project_all(policies, :held_out)
@@ -224,6 +231,7 @@ fn run(options: Options) -> Output {
     } else {
       summary
     },
+    warnings: [],
     is_over,
   }
 }
@@ -255,5 +263,6 @@ fn main() -> u8 {
   }
 
   io.write_stdout(output.text) catch e { return io.report(3, "standins: output was lost: {e}") }
+  for warning in output.warnings { Log.line("standins: {system.unquoted_line(warning)}") }
   if output.is_over { 4 } else { 0 }
 }

@@ -933,7 +933,8 @@ test "a list that leaves out a product is refused, and so is a third decimal" {
 
 test "--csv prints the kept selection of made-up policies" with Legacy = Misleading {} {
   Env.arguments = ["--policies", "3", "--csv"]
-  expect main() == 0 and Log.lines.is_empty()
+  expect main() == 0
+  expect Log.lines == ["standins: term is out by up to 0.00% on the fitting forecasts"]
   expect Stdout.out == "{csv_header}P1,term,40,no,1000,10,3\n"
   expect Legacy.project.calls.size == fitting_forecasts.size
 }
@@ -1067,4 +1068,49 @@ test "a selection that's over a tolerance gets the whole CSV, and exit code 4" {
 test "the CSV needs a row for each product" {
   expect report_for(seven_policies, ["--csv", "--stand-ins", "2"], exit_code: 2) == ""
   expect Log.lines == ["standins: --stand-ins must be at least 3, one for each product"]
+}
+
+test "a CSV comes with each product's own error" {
+  rows = [
+    "T1,term,38,no,180000,20", "T2,term,45,no,165000,20", "T3,term,45,no,275000,20",
+    "E1,endowment,41,no,30000,5", "E2,endowment,42,no,24000,12", "E3,endowment,43,no,41000,12",
+  ]
+  expect report_for(rows, ["--csv", "--stand-ins", "2"])
+    == "{csv_header}T2,term,45,no,165000,20,3\nE2,endowment,42,no,24000,12,3\n"
+  expect Log.lines == [
+    "standins: term is out by up to 8.80% on the fitting forecasts",
+    "standins: endowment is out by up to 47.65% on the fitting forecasts",
+  ]
+}
+
+test "a product that's over its tolerance is told apart" {
+  rows = ["A1,annuity,65,no,4000,1", "A2,annuity,67,no,5000,3", "A3,annuity,69,yes,9000,1"]
+  expect report_for(rows, ["--csv", "--within", "2.5", "--stand-ins", "1"], exit_code: 4)
+    == "{csv_header}A2,annuity,67,no,5000,3,3\n"
+  expect Log.lines == [
+    "standins: annuity is out by up to 22.19% on the fitting forecasts, over its tolerance of 2.50%",
+  ]
+}
+
+test "any one fitting forecast shows in the error that comes with a CSV, and no held-out one does" {
+  forecast = each(Forecast.all)
+  Env.arguments = ["--policies", "3", "--csv"]
+  with Legacy = OneTells { forecast, rows: [[10], [10], [70]], by_age: [0, 0, 0] } {
+    expect main() == 0
+  }
+
+  error = if fitting_forecasts.has(forecast) { "66.67%" } else { "0.00%" }
+  expect Log.lines == ["standins: term is out by up to {error} on the fitting forecasts"]
+}
+
+test "the error that comes with a CSV is the old selection's if that's kept"
+    with Legacy = old_has_two() {
+  Env.arguments = ["--policies", "3", "--csv", "--within", "100"]
+  expect main() == 0
+  expect Log.lines == ["standins: term is out by up to 0.00% on the fitting forecasts"]
+}
+
+test "a report comes with nothing on standard error" {
+  _ = report_for(seven_policies)
+  expect Log.lines.is_empty()
 }

@@ -6,7 +6,7 @@ import ./choice { Choice }
 import ./forecast { Projection }
 import ./policy { Policy, Product }
 import ./selection { Selection }
-import ./tolerance { Tolerances }
+import ./tolerance { Tolerance, Tolerances, in_billionths }
 import ./total { Total }
 
 pub fn summary(
@@ -150,6 +150,27 @@ fn tolerance_line(
   "Over tolerance on the {purpose} forecasts: {over.map(product => product.name).join(", ")}.\n"
 }
 
+// What's said beside a CSV, which has no room for errors.
+pub fn product_errors(
+  kept: Selection,
+  fitting: [Projection],
+  tolerances: Tolerances?,
+) -> List<Text> {
+  Product.all.filter(product => kept.products.has(product)).map(product => {
+    error = by_product.worst(kept, fitting, product).error
+    error_line(product, error, tolerances?.of(product))
+  })
+}
+
+fn error_line(product: Product, billionths: i128, tolerance: Tolerance?) -> Text {
+  line = "{product.name} is out by up to {percent(billionths)} on the fitting forecasts"
+  if tolerance is some(allowed) and billionths > in_billionths(allowed) {
+    "{line}, over its tolerance of {as_percent(allowed)}"
+  } else {
+    line
+  }
+}
+
 // Rounds up, so that an error never looks smaller than it is, and 0.00% means an exact match.
 fn hundredths_of_percent(billionths: i128) -> i128 {
   require billionths >= 0
@@ -174,6 +195,13 @@ fn signed_percent(total: Total) -> Text {
 
 fn as_percent(hundredths: i128) -> Text {
   "{hundredths / 100}.{Int(hundredths % 100).zero_pad(2)}%"
+}
+
+test error_line {
+  :term, 47_100_001, none   => "term is out by up to 4.72% on the fitting forecasts"
+  :term, 50_000_000, 500    => "term is out by up to 5.00% on the fitting forecasts"
+  :annuity, 50_000_001, 500 =>
+    "annuity is out by up to 5.01% on the fitting forecasts, over its tolerance of 5.00%"
 }
 
 test percent {

@@ -252,8 +252,21 @@ def loaded(text):
     ]
 
 
-def audit_csv(policies, options, ceiling=None):
+def error_lines(policies, weights, percentage):
+    """Returns what should be said beside a CSV, by running its rows with their weights."""
+    lines = ""
+    for product in PRODUCTS:
+        if any(policy.product == product for policy in weights):
+            error, _ = product_figures(product, policies, weights, FITTING)
+            is_over = percentage is not None and 100 * error > percentage
+            ending = f", over its tolerance of {percentage}.00%" if is_over else ""
+            lines += f"standins: {product} is out by up to {percent(error)} on the fitting forecasts{ending}\n"
+    return lines
+
+
+def audit_csv(policies, percentage=None, ceiling=None):
     """Returns which selection the report keeps and the exit code of --csv, having compared the two runs."""
+    options = [] if percentage is None else ["--within", str(percentage)]
     arguments = [saved(policies), *options, *(["--stand-ins", str(ceiling)] if ceiling else [])]
     report_code, sections = run_for_code(*arguments)
     old, new, verdict, _, _ = checked_report(policies, sections[:7])
@@ -263,7 +276,8 @@ def audit_csv(policies, options, ceiling=None):
     if ceiling and len(kept) > ceiling:
         assert (code, text) == (2, "") and "--stand-ins" in message, (arguments, code, message)
     else:
-        assert (code, message) == (report_code, ""), (arguments, code, message)
+        expected = error_lines(policies, dict(loaded(text)), percentage)
+        assert (code, message) == (report_code, expected), (arguments, code, message)
         assert loaded(text) == [(policy, kept[policy]) for policy in policies if policy in kept], arguments
     return verdict, code
 
@@ -315,12 +329,14 @@ assert run_for_csv() == run_for_csv(saved(make_up_policies(2000, 1)))
 
 # The CSV has the selection that the report keeps, or is refused, whichever one that is.
 outcomes = {
-    audit_csv(policies, options, ceiling)
+    audit_csv(policies, percentage, ceiling)
     for policies in [make_up_policies(12, 1), make_up_policies(24, 2), odd_policies(24, 3)]
-    for options in [[], ["--within", "1"], ["--within", "100"]]
+    for percentage in [None, 1, 100]
     for ceiling in [None, 3, 10]
 }
 assert outcomes >= {("new", 0), ("new", 4), ("old", 0), ("old", 2)}, outcomes
+assert audit_csv(make_up_policies(2000, 1)) == ("new", 0)
+assert audit_csv(make_up_policies(2000, 1), percentage=1, ceiling=30) == ("new", 4)
 
 # Another reader of CSV gets back ids that the report can't show.
 names = ["a,b", '"c"', "d\ne", "f\rg", "h\r\ni", "\ufeffj", "k\u2028l", "m\x1b[0mn", "=o", "p\\", "e\u0301"]

@@ -32,6 +32,7 @@ test "$code" = 3
 code=0
 "$PROGRAM" --csv --within 1 --stand-ins 40 > /dev/full 2> err || code=$?
 test "$code" = 3
+if grep -q 'is out by' err; then exit 1; fi
 
 # The owner allows a minute for this, which needs nearly a stand-in for each policy.
 timeout 60 "$PROGRAM" --policies 10000 --within 0 > out

@@ -1,0 +1,22 @@
+#!/usr/bin/env python3
+"""Checks that a warning that can't be written changes neither the output nor the exit code."""
+
+import os
+import subprocess
+
+
+def check(arguments, code):
+    command = [os.environ["PROGRAM"], *arguments]
+    usual = subprocess.run(command, capture_output=True)
+    assert usual.returncode == code and usual.stdout and usual.stderr, usual
+
+    reading_end, unread_pipe = os.pipe()
+    os.close(reading_end)
+    with open("/dev/full", "wb") as full_disk:
+        for mishap in [{"stderr": full_disk}, {"stderr": unread_pipe}, {"preexec_fn": lambda: os.close(2)}]:
+            result = subprocess.run(command, stdout=subprocess.PIPE, **mishap)
+            assert (result.returncode, result.stdout) == (code, usual.stdout), (mishap, result)
+
+
+check(["--policies", "200", "--csv"], 0)
+check(["--policies", "200", "--csv", "--within", "1", "--stand-ins", "30"], 4)
