@@ -92,9 +92,17 @@ Options is cli.Cli {
 
 type BadInput { message: Text }
 
-fn read_portfolio(file: cli.File) -> List<Policy> {
+fn read_portfolio(file: cli.File, edit warnings: List<Text>) -> List<Policy> {
   text = io.read_text(file.path()) catch e { fail BadInput { message: "{e.unquoted()}" } }
-  portfolio.parse(text) catch e { fail BadInput { message: "{file}: {e}" } }
+  {
+    if portfolio.has_weight_column(text) {
+      warnings.push("the weight column is ignored, so each row counts as one policy")
+    }
+
+    portfolio.parse(text)
+  } catch e {
+    fail BadInput { message: "{file}: {e}" }
+  }
 }
 
 fn read_tolerances(text: Str, products: [Product]) -> Tolerances {
@@ -193,8 +201,9 @@ fn run(options: Options) -> Output {
     options.within is not none and options.stand_ins is not none
   }
 
+  var warnings = List<Text>()
   policies = if options.file is some(file) {
-    read_portfolio(file)
+    read_portfolio(file, edit warnings)
   } else {
     legacy.made_up_portfolio(options.policies else 2000, options.seed else 1)
   }
@@ -218,7 +227,7 @@ fn run(options: Options) -> Output {
   if options.csv {
     return Output {
       text: kept_as_csv(policies, decided, options.stand_ins),
-      warnings: report.product_errors(decided.kept(), fitting, tolerances),
+      warnings: warnings + report.product_errors(decided.kept(), fitting, tolerances),
       is_over,
     }
   }
@@ -231,7 +240,7 @@ fn run(options: Options) -> Output {
     } else {
       summary
     },
-    warnings: [],
+    warnings,
     is_over,
   }
 }

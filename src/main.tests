@@ -1114,3 +1114,31 @@ test "a report comes with nothing on standard error" {
   _ = report_for(seven_policies)
   expect Log.lines.is_empty()
 }
+
+const weight_warning = "standins: the weight column is ignored, so each row counts as one policy"
+
+test "a CSV of stand-ins that's read back loses its weights, and the run says so" {
+  Fs.files["in"] =
+    concat([csv_header, "T3,term,44,no,250000,20,4\nA1,annuity,69,yes,5200,1,1250\n"])
+  Env.arguments = ["in", "--csv", "--stand-ins", "2"]
+  expect main() == 0
+  expect Stdout.out == "{csv_header}T3,term,44,no,250000,20,1\nA1,annuity,69,yes,5200,1,1\n"
+  expect Log.lines == [
+    weight_warning,
+    "standins: term is out by up to 0.00% on the fitting forecasts",
+    "standins: annuity is out by up to 0.00% on the fitting forecasts",
+  ]
+}
+
+test "a report says so too, and only once" {
+  Fs.files["in"] = concat(["Weight,weight,", csv_header, "2,3,T3,term,44,no,250000,20,4\n"])
+  Env.arguments = ["in"]
+  expect main() == 0 and Log.lines == [weight_warning]
+}
+
+test "a run that's refused doesn't mention the weight column" {
+  (age, allowed) = each((121, "2"), (69, "1"))
+  Fs.files["in"] = concat([csv_header, "T3,term,44,no,2500,20,4\nA1,annuity,{age},yes,52,1,9\n"])
+  Env.arguments = ["in", "--stand-ins", allowed]
+  expect main() == 2 and Log.lines.size == 1 and Log.lines[0] != weight_warning
+}

@@ -32,6 +32,12 @@ pub fn parse(text: Str) -> List<Policy> {
   policies
 }
 
+// A CSV of stand-ins has one, and `parse` ignores it like any other spare column.
+pub fn has_weight_column(text: Str) -> Bool {
+  tidied = tidy(text)
+  csv.named_reader(tidied, ',').names.any(name => name.equals_no_case_ascii("weight"))
+}
+
 // Writes the file again without its blank rows or the spaces around its cells, which a reader with
 // column names would refuse. No row moves to another line, so that a message names the right one.
 fn tidy(text: Str) -> Text {

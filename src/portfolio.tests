@@ -174,3 +174,13 @@ test "an id that would print as nothing is blank" {
 }
 
 test "a portfolio needs a policy" { expect parse(each("", header)) fails :empty }
+
+test "a weight column is noticed by its name in the header, however that's written" {
+  name = each("weight", "WEIGHT", "Weight", " weight\u{a0}", `"wEight"`)
+  expect has_weight_column("{each("", "\u{feff}", ",,\n")}{name},{header}3,{row_of_a}")
+}
+
+test "no other column, and no cell, is taken for a weight column" {
+  name = each("weights", "body weight", "")
+  expect not has_weight_column("{name},{header}weight,{row_of_a}")
+}

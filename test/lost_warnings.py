@@ -20,3 +20,7 @@ def check(arguments, code):
 
 check(["--policies", "200", "--csv"], 0)
 check(["--policies", "200", "--csv", "--within", "1", "--stand-ins", "30"], 4)
+
+with open("weighted.csv", "w") as file:
+    file.write("id,product,age,smoker,amount,term,weight\nT3,term,44,no,250000,20,4\n")
+check(["weighted.csv"], 0)
