@@ -1142,3 +1142,15 @@ test "a run that's refused doesn't mention the weight column" {
   Env.arguments = ["in", "--stand-ins", allowed]
   expect main() == 2 and Log.lines.size == 1 and Log.lines[0] != weight_warning
 }
+
+test "a CSV that four stand-ins allow isn't refused with five" {
+  Env.arguments = ["--policies", "20", "--seed", "2", "--csv", "--stand-ins", each("4", "5")]
+  expect main() == 0
+  expect Stdout.out.split('\n').count() == 6  // The header, four rows, and the end of the last.
+}
+
+test "the default portfolio fits no worse with 26 stand-ins than with 25" {
+  Env.arguments = ["--stand-ins", each("25", "26")]
+  expect main() == 0
+  expect Stdout.out.contains("  4.95%\n\nErrors on the held-out forecasts")
+}
