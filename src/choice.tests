@@ -1,3 +1,4 @@
+import random
 import ./forecast { Cents, years }
 import ./helpers { portfolio_of, projection_of, selection_of }
 import ./policy { Product }
@@ -71,4 +72,64 @@ test "with a stand-in to spare for each policy, there's no error" (
   policies = portfolio_of(drawn.map(policy => policy.0))
   fitting = [projection_of(drawn.map(policy => policy.1.map(cents => Cents(cents))))]
   expect worst_error(select_by_shape(policies, fitting, policies.size), fitting) == 0
+}
+
+// Policies that pay a few cents in each of three years, under two forecasts. With few cents to
+// choose from, there are many ties.
+fn drawn_portfolio(size: Size, cents: Int, seed: u64) -> (List<Policy>, List<Projection>) {
+  var rng = random.new(seed)
+  policies = portfolio_of(List.filled_by(size, _ => Product.all[rng.below(Product.all.size)]))
+  fitting = List.filled_by(2, _ => {
+    projection_of(List.filled_by(size, _ => List.filled_by(3, _ => Cents(rng.below(cents)))))
+  })
+
+  (policies, fitting)
+}
+
+type PortfolioSize = Size where 1 <= it <= 24
+type CentsDrawn = Int where 2 <= it <= 50
+
+test "allowing one more stand-in never fits worse" (
+  size: PortfolioSize,
+  cents: CentsDrawn,
+  seed: u64,
+) {
+  (policies, fitting) = drawn_portfolio(size, cents, seed)
+  errors = List.filled_by(size + 1, more => {
+    worst_error(select_by_shape(policies, fitting, 1 + more), fitting)
+  })
+
+  expect errors.reversed().is_sorted()
+}
+
+// The rule in the ticket's words. It starts afresh at each size.
+fn best_of_each_size(policies: [Policy], fitting: [Projection], allowed: Int) -> Selection {
+  span = curve.span_of(fitting)
+  curves = List.filled_by(policies.size, policy => curve.of_policy(fitting, policy, span))
+  var found = List<Selection>()
+  for size in reverse 1..=allowed {
+    if size != allowed and size > 64 { continue }
+    grouped = clusters.by_shape(policies, curves, size)
+    found.push(selection_of(policies, exchange.stand_in_of_each(grouped, curves, span)))
+  }
+
+  found.sorted_by(each => (worst_error(each, fitting), each.stand_ins.size))[0]
+}
+
+test "the new selection is the best of each size, or the smallest of those" (
+  size: PortfolioSize,
+  allowed: PortfolioSize,
+  cents: CentsDrawn,
+  seed: u64,
+) {
+  (policies, fitting) = drawn_portfolio(size, cents, seed)
+  expect select_by_shape(policies, fitting, allowed)
+    == best_of_each_size(policies, fitting, allowed)
+}
+
+test "above 64, only the allowed size is tried" {
+  (policies, fitting) = drawn_portfolio(120, 50, u64(each(0..12)))
+  allowed = each(63, 64, 65, 66, 70)
+  expect select_by_shape(policies, fitting, allowed)
+    == best_of_each_size(policies, fitting, allowed)
 }
