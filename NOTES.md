@@ -17,9 +17,11 @@ None.
 11. Read back as a portfolio, each row of the CSV is the very policy that it names.
 12. The CSV never has more stand-ins than `--stand-ins` allows.
 13. The errors given with a CSV are those we'd get by running its rows with their weights.
+14. Without `--within`, raising `--stand-ins`, up to 64, never raises the new selection's worst fitting error.
 
 ## Other rules
 - Without `--within`, and unless `--stand-ins` gives another number, the new selection may have as many stand-ins as the old.
+- Without `--within`, the search is run at the allowed size and at each smaller size up to 64. The new selection is the one with the smallest worst fitting error, in billionths, and a tie goes to fewer stand-ins. So it often has fewer than are allowed.
 - Within a year, one product can offset another in the portfolio's error. The table of products shows that, but it only informs: the verdict goes by the whole portfolio's worst error on the fitting forecasts, and so does the search unless there's a `--within`.
 - A tolerance is 0 to 100, with a digit on each side of any point and at most two decimals, so `.5`, `5.`, `+5` and `5%` are refused. A list has no spaces, and names every product in the portfolio and no product twice. Whatever is wrong with a list, the message names the products that it leaves out.
 - A product is within tolerance if its own error is at most its tolerance on all five fitting forecasts. With `--within`, the new selection has as few stand-ins as the search can find that put every product within.
@@ -31,7 +33,7 @@ None.
 - A product's five totals are compared exactly, before they're rounded, and a tie goes to the first forecast. The one that's shown is rounded away from zero to a hundredth of a percent, and only an exact match has no sign.
 - The worst errors are compared in billionths, rounded up, and a tie goes to the new selection.
 - Rule 4 holds even if `--stand-ins` asks for fewer than the old selection has, so the kept one may be larger than was asked. With `--csv`, that run is refused with exit code 2, even if it's also over a tolerance. The new selection is never printed in its place.
-- `--stand-ins` is refused if it's below the number of products in the portfolio. The new selection has fewer than it asks for if more would only separate policies that pay alike in the fitting forecasts.
+- `--stand-ins` is refused if it's below the number of products in the portfolio.
 - `--csv` prints the kept selection in place of the report, with a row for each stand-in in the portfolio's order. It's refused with `--members`.
 - In the CSV, an id is as it was read, and is only quoted if it has a comma, a quote or a line break, which is a line feed or a carriage return. One that looks like a formula or a number isn't marked.
 - After a CSV, standard error has a line for each of its products, in the order term, endowment, annuity. It gives the product's own worst fitting error in the kept selection, and its tolerance if it's over that.

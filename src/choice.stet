@@ -1,6 +1,6 @@
 // Makes the new selection, and decides between it and the old one.
 import ./accuracy { true_error, true_worst, worst_error }
-import ./clusters
+import ./clusters { Clustering, Members }
 import ./curve
 import ./exchange
 import ./fewest
@@ -11,7 +11,7 @@ import ./tolerance { Tolerances }
 
 // What the new selection is to be.
 pub type Goal =
-  | best_fit(count: Int)               // as close as it can get with this many stand-ins
+  | best_fit(count: Int)               // as close as it can get with at most this many stand-ins
   | within(Tolerances, ceiling: Int?)  // as small as it can get within these tolerances
 
 pub type Choice {
@@ -69,12 +69,41 @@ pub fn choose(policies: [Policy], by_age: Selection, fitting: [Projection], goal
   choice
 }
 
+// More stand-ins often fit worse, so each smaller size is tried too, up to this one.
+const every_size_up_to = 64
+
 fn select_by_shape(policies: [Policy], fitting: [Projection], count: Int) -> Selection {
   claim result.products == policies.map(policy => policy.product)
 
   span = curve.span_of(fitting)
   curves = List.filled_by(policies.size, policy => curve.of_policy(fitting, policy, span))
-  stand_in_of = exchange.stand_in_of_each(clusters.by_shape(policies, curves, count), curves, span)
-  Selection.checked(policies, stand_in_of)
-    else panic("a stand-in is one of its own cluster, which has one product")
+  var clustering = Clustering.new(policies, curves), groupings = List<List<Members>>()
+  for size in 1..=min(count - 1, every_size_up_to) {
+    groupings.push(clustering.grow_to(size, curves))
+  }
+
+  groupings.push(clustering.grow_to(count, curves))
+  groupings.dedup()
+
+  found = exchange.for_each_grouping(groupings, curves, span).map(stand_in_of => {
+    Selection.checked(policies, stand_in_of)
+      else panic("a stand-in is one of its own cluster, which has one product")
+  })
+
+  best_of(found, fitting)
+}
+
+fn best_of(found: [Selection], fitting: [Projection]) -> Selection {
+  // No other fits better, and none that fits as well has fewer stand-ins.
+  claim found.has(result)
+  claim every other in found {
+    error = true_worst(fitting, result.stand_ins)
+    error <= true_worst(fitting, other.stand_ins)
+      and if error == true_worst(fitting, other.stand_ins) {
+        result.stand_ins.size <= other.stand_ins.size
+      }
+  }
+
+  found.min_by(each => (worst_error(each, fitting), each.stand_ins.size))
+    else panic("the allowed size is always tried")
 }

@@ -102,14 +102,14 @@ test "allowing one more stand-in never fits worse" (
   expect errors.reversed().is_sorted()
 }
 
-// The rule in the ticket's words. It starts afresh at each size.
+// A plain model of the rule in NOTES.md, which starts afresh at each size.
 fn best_of_each_size(policies: [Policy], fitting: [Projection], allowed: Int) -> Selection {
   span = curve.span_of(fitting)
   curves = List.filled_by(policies.size, policy => curve.of_policy(fitting, policy, span))
   var found = List<Selection>()
   for size in reverse 1..=allowed {
     if size != allowed and size > 64 { continue }
-    grouped = clusters.by_shape(policies, curves, size)
+    grouped = Clustering.new(policies, curves).grow_to(size, curves)
     found.push(selection_of(policies, exchange.stand_in_of_each(grouped, curves, span)))
   }
 
@@ -128,7 +128,8 @@ test "the new selection is the best of each size, or the smallest of those" (
 }
 
 test "above 64, only the allowed size is tried" {
-  (policies, fitting) = drawn_portfolio(120, 50, u64(each(0..12)))
+  // Size 64 beats 66 with the seed 19, and 65 would with 70.
+  (policies, fitting) = drawn_portfolio(120, 50, u64(each(List.filled_by(12, at => at) + [19, 70])))
   allowed = each(63, 64, 65, 66, 70)
   expect select_by_shape(policies, fitting, allowed)
     == best_of_each_size(policies, fitting, allowed)

@@ -17,15 +17,10 @@ const size_importance = 0.3
 // A split is usually settled within a few rounds, and one that isn't is still a valid split.
 const max_rounds = 20
 
-// Returns `count` clusters, or fewer if each already holds policies that pay alike. Products are
-// never mixed, so there's a cluster for each even if `count` is lower. `curves` is by policy.
-pub fn by_shape(policies: [Policy], curves: [Curve], count: Int) -> List<Members> {
-  Clustering.new(policies, curves).grow_to(count, curves)
-}
-
-// The clusters so far, for a caller that doesn't know yet how many it'll need.
+// The clusters so far.
 pub type Clustering { shapes: List<Curve>, clusters: List<Cluster> }
 
+// `curves` is by policy.
 pub fn Clustering.new(policies: [Policy], curves: [Curve]) -> Clustering {
   require curves.size == policies.size
 
@@ -39,7 +34,8 @@ pub fn Clustering.new(policies: [Policy], curves: [Curve]) -> Clustering {
   Clustering { shapes, clusters }
 }
 
-// Carries on splitting, and returns what `by_shape` would for this count.
+// Carries on splitting, and returns `count` clusters, or fewer if each already holds policies that
+// pay alike. Products are never mixed, so there's a cluster for each even if `count` is lower.
 pub fn Clustering.grow_to(edit self, count: Int, curves: [Curve]) -> List<Members> {
   while @clusters.size < count {
     next = @clusters.find_max_by(cluster => cluster.urgency) else break

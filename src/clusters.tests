@@ -1,6 +1,10 @@
 import ./helpers { portfolio_of }
 import ./policy { Product }
 
+fn by_shape(policies: [Policy], curves: [Curve], count: Int) -> List<Members> {
+  Clustering.new(policies, curves).grow_to(count, curves)
+}
+
 fn term_clusters(curves: [Curve], count: Size) -> List<Members> {
   by_shape(portfolio_of(curves.map(_ => :term)), curves, count).sorted()
 }

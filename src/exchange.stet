@@ -1,5 +1,6 @@
 // Picks a stand-in for each cluster. It starts from each cluster's most typical policy, and then
 // exchanges stand-ins for other members for as long as that lowers the portfolio's worst error.
+import parallel
 import ./clusters { Members }
 import ./curve { Curve, add_scaled, average, squared_distance }
 
@@ -15,15 +16,34 @@ type Fit {
 
 // Returns each policy's stand-in. `curves` is by policy, and `clusters` has each policy once.
 pub fn stand_in_of_each(clusters: [Members], curves: [Curve], span: Size) -> List<Size> {
-  var stand_ins = clusters.map(members => most_typical(members, curves))
-  improve(edit stand_ins, clusters, curves, span)
+  for_each_grouping([copy clusters], curves, span)[0]
+}
 
-  var stand_in_of = List.filled(curves.size, Size(0))
-  for at, members in clusters {
-    for member in members { stand_in_of[member] = stand_ins[at] }
-  }
+// Does the same for several ways to cluster the policies. It saves time if they share clusters.
+pub fn for_each_grouping(
+  groupings: [List<Members>],
+  curves: [Curve],
+  span: Size,
+) -> List<List<Size>> {
+  if curves.is_empty() { return groupings.map(_ => []) }
 
-  stand_in_of
+  var typical = Map<Members, Size>()
+  starts = groupings.map(clusters => {
+    clusters.map(members => typical.get_or_insert_by(members, () => most_typical(members, curves)))
+  })
+
+  empty = Fit.without_stand_ins(curves, span)
+  parallel.filled_by(groupings.size, at => {
+    var stand_ins = copy starts[at]
+    improve(edit stand_ins, groupings[at], curves, empty)
+
+    var stand_in_of = List.filled(curves.size, Size(0))
+    for cluster, members in groupings[at] {
+      for member in members { stand_in_of[member] = stand_ins[cluster] }
+    }
+
+    stand_in_of
+  })
 }
 
 fn most_typical(members: Members, curves: [Curve]) -> Size {
@@ -33,10 +53,7 @@ fn most_typical(members: Members, curves: [Curve]) -> Size {
 }
 
 // Goes round the clusters until no single exchange helps.
-fn improve(edit stand_ins: [Size], clusters: [Members], curves: [Curve], span: Size) {
-  if curves.is_empty() { return }
-
-  var fit = Fit.without_stand_ins(curves, span)
+fn improve(edit stand_ins: [Size], clusters: [Members], curves: [Curve], take fit: Fit) {
   for at, members in clusters { fit.add(curves[stand_ins[at]], members.size) }
 
   loop {

@@ -10,11 +10,11 @@ with Env = FakeEnv.new(),
   Log = FakeLog.new(),
   Stdout, Console = FakeStdout.new()
 
-test "the new selection has as many stand-ins as the old, and beats it on made-up policies" {
+test "the new selection has no more stand-ins than the old, and beats it on made-up policies" {
   Env.arguments = ["--policies", "300"]
   expect main() == 0
   expect Stdout.out.starts_with("Old selection, by age band: 23 stand-ins for 300 policies\n")
-  expect Stdout.out.contains("\nNew selection, by payout shape: 23 stand-ins for 300 policies\n")
+  expect Stdout.out.contains("\nNew selection, by payout shape: 21 stand-ins for 300 policies\n")
   expect Stdout.out.contains("\nKept the new selection")
 }
 
