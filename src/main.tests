@@ -1154,3 +1154,35 @@ test "the default portfolio fits no worse with 26 stand-ins than with 25" {
   expect main() == 0
   expect Stdout.out.contains("  4.95%\n\nErrors on the held-out forecasts")
 }
+
+test "a file is refused if ditto marks hide a policy" {
+  file = each(
+    """
+      id,product,age,smoker,amount,term,branch
+      A,term,40,no,1000,10,north
+      B,term,50,no,2000,20,"
+      C,term,60,yes,3000,5,"
+      """,
+    """
+      id,branch,product,age,smoker,amount,term
+      A,north,term,40,no,1000,10
+      B,",annuity,70,no,2000,1
+      C,",term,60,yes,3000,5
+      """,
+  )
+  Fs.files["in"] = concat([file, "\n"])
+  Env.arguments = ["in", "--csv"]
+  expect main() == 2 and Stdout.out == ""
+  expect Log.lines.size == 1 and Log.lines[0].contains("line 3")
+}
+
+test "other cells of several lines are accepted" {
+  Fs.files["in"] = concat([
+    "id,product,age,smoker,amount,term,note\n",
+    "A,term,40,no,1000,10,\"Flat 1, 2 High St,\nOld Town, Leeds, Yorkshire, long term let\"\n",
+    "B,annuity,70,no,2000,1,\"was\nterm\nuntil 2020\"\n",
+  ])
+  Env.arguments = ["in", "--csv"]
+  expect main() == 0
+  expect Stdout.out == "{csv_header}A,term,40,no,1000,10,1\nB,annuity,70,no,2000,1,1\n"
+}
