@@ -184,3 +184,35 @@ test "no other column, and no cell, is taken for a weight column" {
   name = each("weights", "body weight", "")
   expect not has_weight_column("{name},{header}weight,{row_of_a}")
 }
+
+// Types the rows as a person might, with a ditto mark in place of some cells of one column.
+test "wherever a file has ditto marks, it's refused or no policy is lost" (
+  drawn: List<Policy>,
+  seed: u64,
+) {
+  var rng = random.new(seed)
+  var rows: List<List<Text>> = [["id", "product", "age", "smoker", "amount", "term"]]
+  for at, each in drawn {
+    rows.push(["P{at}", each.product.name, "{each.age}", "no", "{each.amount}", "{each.term}"])
+  }
+
+  for _ in 0..rng.below(3) {
+    for edit row in rows { row.push(one_of(edit rng, ["", "north"])) }
+  }
+
+  var columns = List.filled_by(rows[0].size, at => at), text = ""
+  rng.shuffle(edit columns)
+  line_ending = one_of(edit rng, ["\n", "\r\n"])
+  space = one_of(edit rng, ["", " ", "\t"])
+  for marked in columns {
+    text.clear()
+    for row in rows {
+      is_marked = rng.below(3) == 0
+      cells = columns.map(column => if is_marked and column == marked { `"` } else { row[column] })
+      text.add(cells.join("{space},{space}") + line_ending)
+    }
+
+    policies = parse(text) catch _ { continue }
+    expect policies.size == drawn.size
+  }
+}
