@@ -1,15 +1,17 @@
 // Reads a portfolio from CSV.
 import csv
 import unicode
-import ./policy { Id, Policy, appearance, has_distinct_ids }
+import ./policy { Id, Policy, Product, appearance, has_distinct_ids }
 
-pub type Problem = empty | repeated_id(id: Id, line: Size)
+pub type Problem = empty | repeated_id(id: Id, line: Size) | hidden_row(line: Size)
 
 Problem is Shown {
   fn text(self) -> LogLine {
     match self {
       :empty => "there are no policies"
       :repeated_id(id, line) => "line {line}: the id {id} is already taken"
+      :hidden_row(line) =>
+        "line {line}: a cell seems to hold another row, so look for a stray quote or a ditto mark"
     }
   }
 }
@@ -47,6 +49,9 @@ fn tidy(text: Str) -> Text {
   while rows.next() {
     if rows.row.all(cell => cell.is_blank()) { continue }
 
+    // This has to come before trimming, which could remove the line break.
+    if rows.row.any(cell => seems_to_hold_a_row(cell)) { fail Problem.hidden_row(rows.line) }
+
     var cells: List<Text> = rows.row.map(cell => copy unicode.trim(cell))
     if tidied.is_empty() { unname_repeated_spares(edit cells) }
 
@@ -56,6 +61,17 @@ fn tidy(text: Str) -> Text {
   }
 
   tidied
+}
+
+const cell_ends = ascii_set(",\n\r")
+
+// Ditto marks in two rows read as the quotes around one cell, which swallows a row's worth of
+// cells.
+fn seems_to_hold_a_row(cell: Str) -> Bool {
+  if not (cell.has('\n') or cell.has('\r')) or cell.count(",") < 5 { return false }
+
+  pieces = cell.split_in(cell_ends)
+  pieces[1..pieces.size - 1].any(piece => Product.from_name(unicode.trim(piece)) is not none)
 }
 
 // The reader refuses a name that's repeated, unless it's empty. That's only right for the columns

@@ -216,3 +216,22 @@ test "wherever a file has ditto marks, it's refused or no policy is lost" (
     expect policies.size == drawn.size
   }
 }
+
+test "a cell that seems to hold a row is refused, by the line where its own row begins" {
+  cell =
+    each(",,,,,term\n", "\r annuity\u{a0},,,,,", "a,b\r\nendowment\r\nc,d,e,f,g", ",term,,,,\n")
+  (before, line) = each(("", 1), ("note,{header}x,{row_of_a}\n\"two\nlines\",", 4))
+  expect parse("{before}\"{cell}\",{row_of_a}") fails :hidden_row(line)
+}
+
+test "it takes a line break, five commas and a product's name alone between them" {
+  cell = each(
+    ",term,,,,,",
+    ",term,,,\n",
+    ",,,,,long term\n",
+    ",,,,,terms\n",
+    ",,,,,Term\n",
+    "term,,,,,\nterm",
+  )
+  expect parse("note,{header}\"{cell}\",{row_of_a}") == only_a()
+}
