@@ -1186,3 +1186,18 @@ test "other cells of several lines are accepted" {
   expect main() == 0
   expect Stdout.out == "{csv_header}A,term,40,no,1000,10,1\nB,annuity,70,no,2000,1,1\n"
 }
+
+test "an id between direction characters is repeated, and one of those alone is blank" {
+  (id, message) = each(("\u{202a}P1\u{202c}", "is already taken"), ("\u{202c}", "can't be blank"))
+  expect report_for(
+    ["P1,term,40,no,100000,10", "{id},term,50,no,200000,20"],
+    ["--csv"],
+    exit_code: 2,
+  ) == ""
+  expect Log.lines.size == 1 and Log.lines[0].contains("line 3") and Log.lines[0].contains(message)
+}
+
+test "an accepted id keeps its direction characters and blank Braille cells in the CSV" {
+  row = "\u{202a}P\u{2066}1\u{202c}\u{2800},term,40,no,100000,10"
+  expect report_for([row], ["--csv"]) == "{csv_header}{row},1\n"
+}
