@@ -140,7 +140,7 @@ test "a wrong answer from Python is refused" {
 
 test "made-up policies can't share an id, any more than a file's can" {
   var policies = portfolio_of([:term, :term, :annuity])
-  policies[2].id = policies[0].id + each("", " ", "\u{200b}")
+  policies[2].id = policies[0].id + each("", " ", "\u{200b}", "\u{202c}", "\u{2800}")
   Legacy.make_up_policies.answer_next(policies)
   expect made_up_portfolio(3, 1) fails :repeated_id
 }
