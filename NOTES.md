@@ -1,7 +1,7 @@
 # Notes
 
 ## Open questions
-None.
+- Should an id with a right-to-left override (U+202E) be refused? It's accepted, since that character counts as invisible. But a viewer that obeys it shows U+202E followed by `1P` as `P1`, so there it could look like another id of the CSV, against rule 15. Ids are compared in the order that they're written.
 
 ## Rules that must always hold
 1. Every policy is represented exactly once.
@@ -18,6 +18,7 @@ None.
 12. The CSV never has more stand-ins than `--stand-ins` allows.
 13. The errors given with a CSV are those we'd get by running its rows with their weights.
 14. Without `--within`, raising `--stand-ins`, up to 64, never raises the new selection's worst fitting error.
+15. No two accepted ids look the same, in the report or the CSV.
 
 ## Other rules
 - Without `--within`, and unless `--stand-ins` gives another number, the new selection may have as many stand-ins as the old.
@@ -47,7 +48,8 @@ None.
 - A policy's payout in a year is rounded to a cent. Payouts aren't discounted.
 - The same policies in the same order always give the same report.
 - An age band's stand-in is the first of its policies that's nearest to the band's average amount.
-- Two ids are the same if they only differ in invisible characters, in which control character or kind of space they have, or in how an accent was typed. An id with nothing to see is blank. Capitals count, and so do look-alike letters from different alphabets.
+- Two ids are the same if they only differ in invisible characters, in which control character or kind of space they have, or in how an accent was typed. An id that has only invisible characters and spaces is blank. Capitals count, and so do look-alike letters from different alphabets.
+- In an id, the direction characters U+202A to U+202E and U+2066 to U+2069 are invisible, and U+2800 is a kind of space, though it isn't dropped from around a cell. The report shows a direction character as U+FFFD, as it does a control character, so two ids that only differ in which of those they have are the same too.
 - Made-up policies that share an id count as a wrong answer from Python, and so does any answer that isn't a list or a tuple.
 - A file with no policies is refused, and so is one that has any of the six columns twice. Other columns, blank rows and spaces around a cell are ignored.
 - A file is refused, by the line where the cell's row begins, if any cell has a line feed or a carriage return, at least five commas, and a product's name alone between commas or line breaks, spaces aside. That goes for the header and spare columns too, and for the cell before its spaces are dropped. The name has to be in small letters, as in the product column, with a comma or a line break on both sides.

@@ -2,7 +2,7 @@
 import glue
 import tasks
 import ./forecast { Basis, Forecast, Payouts, Projection, Purpose, is_full_set, years }
-import ./policy { Policy, appearance, has_distinct_ids }
+import ./policy { Policy, TakenIds, has_distinct_ids }
 import ./selection { Selection }
 
 // The calls have no `within`, since the command has nothing else to do while Python works.
@@ -45,9 +45,9 @@ pub fn made_up_portfolio(count: Int, seed: u64) -> List<Policy> {
   policies = contained(() => Legacy.make_up_policies(count, seed))
   if policies.size != count { fail WrongAnswer.wrong_count }
 
-  var taken = Set<Text>()
+  var taken = TakenIds.new()
   for policy in policies {
-    if not taken.add(appearance(policy.id)) { fail WrongAnswer.repeated_id }
+    if not taken.add(policy.id) { fail WrongAnswer.repeated_id }
   }
 
   policies

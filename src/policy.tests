@@ -1,8 +1,8 @@
 import csv
 import ./portfolio
 
-// Pieces of an id, with what a reader sees of each. This doesn't use `appearance`, which the claims
-// share with the code.
+// Pieces of an id, with what a reader sees of each. This doesn't use `look_in_report` or
+// `look_in_csv`, which the claims share with the code.
 table Piece        | written: Str       | in_report: Str | in_csv: Str {
   small            | "a"                | "a"            | "a"
   capital          | "A"                | "A"            | "A"
@@ -25,13 +25,13 @@ table Piece        | written: Str       | in_report: Str | in_csv: Str {
   soft_hyphen      | "\u{ad}"           | ""             | ""
 }
 
-test "two ids have the same appearance exactly when they look the same in the report" {
+test "two ids have the same look exactly when they look the same in the report" {
   var spellings = List<(Text, Text)>()
   for first in Piece.all {
     for second in Piece.all {
       seen = "{first.in_report}{second.in_report}"
-      spellings.push((appearance("{first.written}{second.written}"), seen.trim()))
-      spellings.push((appearance("x{first.written}{second.written}x"), "x{seen}x"))
+      spellings.push((look_in_report("{first.written}{second.written}"), seen.trim()))
+      spellings.push((look_in_report("x{first.written}{second.written}x"), "x{seen}x"))
     }
   }
 

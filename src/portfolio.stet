@@ -1,7 +1,7 @@
 // Reads a portfolio from CSV.
 import csv
 import unicode
-import ./policy { Id, Policy, Product, appearance, has_distinct_ids }
+import ./policy { Id, Policy, Product, TakenIds, has_distinct_ids }
 
 pub type Problem = empty | repeated_id(id: Id, line: Size) | hidden_row(line: Size)
 
@@ -20,13 +20,12 @@ pub fn parse(text: Str) -> List<Policy> {
   claim if succeeds { result.size > 0 and has_distinct_ids(result) }
 
   tidied = tidy(text)
-  var rows = csv.named_reader(tidied, ','), policies = List<Policy>(), taken = Set<Text>()
+  var rows = csv.named_reader(tidied, ','), policies = List<Policy>(), taken = TakenIds.new()
   while rows.next() {
-    invariant has_distinct_ids(policies)
-      and every policy in policies { taken.has(appearance(policy.id)) }
+    invariant has_distinct_ids(policies) and every policy in policies { taken.has(policy.id) }
 
     policy = rows.decode<Policy>()
-    if not taken.add(appearance(policy.id)) { fail Problem.repeated_id(policy.id, rows.line) }
+    if not taken.add(policy.id) { fail Problem.repeated_id(policy.id, rows.line) }
     policies.push(policy)
   }
 
