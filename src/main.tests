@@ -1201,3 +1201,9 @@ test "an accepted id keeps its direction characters and blank Braille cells in t
   row = "\u{202a}P\u{2066}1\u{202c}\u{2800},term,40,no,100000,10"
   expect report_for([row], ["--csv"]) == "{csv_header}{row},1\n"
 }
+
+test "a smoker cell that's empty or unknown should be yes or no" {
+  (cell, problem) = each(("", "is empty, but must be yes or no"), ("maybe", "must be yes or no"))
+  expect report_for(["P1,term,40,{cell},100000,10"], exit_code: 2) == ""
+  expect Log.lines == ["standins: in: smoker: {problem}, on line 2"]
+}
