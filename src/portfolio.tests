@@ -235,3 +235,30 @@ test "it takes a line break, five commas and a product's name alone between them
   )
   expect parse("note,{header}\"{cell}\",{row_of_a}") == only_a()
 }
+
+const smokes: [Str] = ["yes", "y", "true", "t", "on", "1"]
+const does_not_smoke: [Str] = ["no", "n", "false", "f", "off", "0"]
+
+test "any smoker cell is read as it's spelled, or is told to be yes or no" (drawn: Text) {
+  for cell in [drawn, "", "YES", "False"] + (smokes + does_not_smoke).map(each => copy each) {
+    var text = copy header
+    csv.add_exact_row(edit text, ["a", "term", "40", cell, "1000", "10"], ',')
+    word = unicode.trim(cell).lower_ascii()
+    policies = parse(text) catch e {
+      expect not smokes.has(word) and not does_not_smoke.has(word)
+      expect "{e}".ends_with("must be yes or no, on line 2") != seems_to_hold_a_row(cell)
+      continue
+    }
+
+    expect if policies[0].smoker { smokes.has(word) } else { does_not_smoke.has(word) }
+  }
+}
+
+test "a file with no smoker column is told so" {
+  _ = parse("id,product,age,amount,term\na,term,40,1000,10\n") catch e {
+    expect "{e}".starts_with("smoker: there's no column with this name")
+    return
+  }
+
+  panic("the file should be refused")
+}
