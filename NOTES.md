@@ -53,3 +53,4 @@
 - Made-up policies that share an id count as a wrong answer from Python, and so does any answer that isn't a list or a tuple.
 - A file with no policies is refused, and so is one that has any of the six columns twice. Other columns, blank rows and spaces around a cell are ignored.
 - A file is refused, by the line where the cell's row begins, if any cell has a line feed or a carriage return, at least five commas, and a product's name alone between commas or line breaks, spaces aside. That goes for the header and spare columns too, and for the cell before its spaces are dropped. The name has to be in small letters, as in the product column, with a comma or a line break on both sides.
+- A smoker cell may also be y, true, t, on or 1, or n, false, f, off or 0, in any capitals. A message only asks for yes or no.

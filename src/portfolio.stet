@@ -24,13 +24,31 @@ pub fn parse(text: Str) -> List<Policy> {
   while rows.next() {
     invariant has_distinct_ids(policies) and every policy in policies { taken.has(policy.id) }
 
-    policy = rows.decode<Policy>()
+    policy = decode_row(rows)
     if not taken.add(policy.id) { fail Problem.repeated_id(policy.id, rows.line) }
     policies.push(policy)
   }
 
   if policies.is_empty() { fail Problem.empty }
   policies
+}
+
+fn decode_row(rows: csv.Reader) -> Policy {
+  rows.decode<Policy>() catch e {
+    // The library's own message would ask for true or false.
+    if e.column == "smoker" and rows.get("smoker") is some(cell) {
+      fail csv.RecordError {
+        ..e,
+        message: if cell.is_empty() {
+          "is empty, but must be yes or no"
+        } else {
+          "must be yes or no"
+        },
+      }
+    }
+
+    fail e
+  }
 }
 
 // A CSV of stand-ins has one, and `parse` ignores it like any other spare column.
