@@ -19,6 +19,13 @@ code=0
 "$PROGRAM" --policies 10 > /dev/full 2> err || code=$?
 test "$code" = 3
 
+"$PROGRAM" --help > out
+grep -qx 'usage: standins \[options\] \[FILE\]' out
+
+code=0
+"$PROGRAM" --help > /dev/full 2> err || code=$?
+test "$code" = 3
+
 # Being over a tolerance gives 4, unless the report was lost.
 code=0
 "$PROGRAM" --within 1 --stand-ins 3 > out || code=$?
