@@ -262,6 +262,11 @@ fn main() -> u8 {
 
   claim result != 4 or run called
 
+  // Whatever is printed goes through a write whose failure we see, and that gives exit code 3.
+  claim before cli.read(prints_help: prints_help) { not prints_help }
+  claim before cli.report(problem) { problem.reason != :help }
+  claim if io.write_stdout failed { result == 3 }
+
   options = cli.read<Options>("standins") catch e { return cli.report(e) }
   output = run(options) catch e {
     return match e {
