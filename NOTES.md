@@ -41,6 +41,7 @@
 - A file's `weight` column, in any capitals, is ignored like any other spare one, but a run that writes a report or a CSV says so once on standard error, before any lines on products.
 - Those warnings only come once the whole output has been written. They never change it or the exit code, even if they can't be written themselves.
 - With `--csv`, nothing is projected under the held-out forecasts, so Python can't fail on them.
+- `--help` exits with 3 if it couldn't be written, as a report does.
 - A stand-in represents itself.
 - A printed error is rounded up to a hundredth of a percent. A portfolio that pays nothing has an error of 0.
 - The chance of dying in a year is 0.0005 + 0.00003 × 1.1^age, times the forecast's mortality, and doubled for a smoker. It falls by the forecast's improvement in every year after the first, and the shock raises it in the first two years only. It's never above 1, and it's 1 at age 120.

@@ -267,7 +267,15 @@ fn main() -> u8 {
   claim before cli.report(problem) { problem.reason != :help }
   claim if io.write_stdout failed { result == 3 }
 
-  options = cli.read<Options>("standins") catch e { return cli.report(e) }
+  options = cli.read<Options>("standins", prints_help: false) catch e {
+    if e.reason != :help { return cli.report(e) }
+    return print(Output {
+      text: e.help.map(line => "{line}\n").join(""),
+      warnings: [],
+      is_over: false,
+    })
+  }
+
   output = run(options) catch e {
     return match e {
       BadInput(bad) => io.report(2, "standins: {system.unquoted_line(bad.message)}")
@@ -276,6 +284,11 @@ fn main() -> u8 {
     }
   }
 
+  print(output)
+}
+
+// Returns the exit code.
+fn print(output: Output) -> u8 {
   io.write_stdout(output.text) catch e { return io.report(3, "standins: output was lost: {e}") }
   for warning in output.warnings { Log.line("standins: {system.unquoted_line(warning)}") }
   if output.is_over { 4 } else { 0 }
