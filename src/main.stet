@@ -65,6 +65,13 @@ claim before export.as_csv(policies, selection) {
   }
 }
 
+// The errors given with a CSV are of its own selection and policies, on all the fitting forecasts.
+claim before report.product_errors(selection, fitting, _) {
+  is_full_set(fitting, :fitting) and any export.as_csv(policies, exported) returned _ {
+    exported == selection and legacy.project_all(policies, :fitting) returned fitting
+  }
+}
+
 type Count = Int where it >= 1
 
 // Picks a few weighted policies that reproduce a portfolio's projected payouts.
@@ -151,6 +158,11 @@ fn run(options: Options) -> Output {
       result.text == text
         and if options.stand_ins is some(allowed) { selection.stand_ins.size <= allowed }
     }
+  }
+
+  // Its products' errors are the last of the warnings.
+  claim if succeeds and options.csv {
+    any report.product_errors returned lines { result.warnings.last_items(lines.size) == lines }
   }
 
   // Otherwise it's the summary, after the members if they were asked for, and nothing else.

@@ -1,6 +1,6 @@
 // Lays out what the command prints.
 import unicode
-import ./accuracy { error, whole, worst_error }
+import ./accuracy { error, true_error, whole, worst_error }
 import ./by_product
 import ./choice { Choice }
 import ./forecast { Projection }
@@ -156,6 +156,19 @@ pub fn product_errors(
   fitting: [Projection],
   tolerances: Tolerances?,
 ) -> List<Text> {
+  // Each figure is the worst that we'd get by running that product's stand-ins, with their weights,
+  // against its policies.
+  claim before error_line(product, billionths, _) {
+    own = by_product.own_stand_ins(kept.stand_ins, kept.products, product)
+    (every projection in fitting {
+      true_error(by_product.part_of(projection, kept.products, product).payouts, own) <= billionths
+    })
+      and any projection in fitting {
+        true_error(by_product.part_of(projection, kept.products, product).payouts, own)
+          == billionths
+      }
+  }
+
   Product.all.filter(product => kept.products.has(product)).map(product => {
     error = by_product.worst(kept, fitting, product).error
     error_line(product, error, tolerances?.of(product))
