@@ -1207,3 +1207,42 @@ test "a smoker cell that's empty or unknown should be yes or no" {
   expect report_for(["P1,term,40,{cell},100000,10"], exit_code: 2) == ""
   expect Log.lines == ["standins: in: smoker: {problem}, on line 2"]
 }
+
+test "the new selection has fewer stand-ins than the old if that fits better" {
+  rows = ["T1,term,39,no,100000,10", "T2,term,40,no,200000,10", "T3,term,41,no,300000,10"]
+  expect report_for(rows) == """
+    Old selection, by age band: 2 stand-ins for 3 policies
+    policy  product  age  smoker   amount  term  weight
+    T1      term      39  no      100,000    10       1
+    T2      term      40  no      200,000    10       2
+
+    New selection, by payout shape: 1 stand-in for 3 policies
+    policy  product  age  smoker   amount  term  weight
+    T2      term      40  no      200,000    10       3
+
+    Errors on the fitting forecasts
+    forecast           old    new
+    central         20.10%  2.71%
+    short lives     20.09%  2.70%
+    long lives      20.10%  2.71%
+    many lapses     20.08%  2.69%
+    high inflation  20.10%  2.71%
+    worst           20.10%  2.71%
+
+    Errors on the held-out forecasts, which weren't used for choosing
+    forecast         old    new
+    pandemic      20.07%  2.68%
+    breakthrough  20.09%  2.70%
+    few lapses    20.11%  2.72%
+    deflation     20.10%  2.71%
+    stagflation   20.07%  2.68%
+    worst         20.11%  2.72%
+
+    Each product at its worst on the held-out forecasts
+    product  old error  new error  old total  new total
+    term        20.11%      2.72%    -20.11%     -2.72%
+
+    Kept the new selection: the old one's worst error on the fitting forecasts isn't smaller.
+
+    """
+}
