@@ -1,9 +1,11 @@
 // These tests run the real main, with the real Python module unless they name a fake.
 import system { FakeDisk, FakeEnv, FakeLog, FakeStdout }
-import ./forecast { Basis, Cents, Forecast, Payouts }
+import ./end_to_end/samples {
+  csv_header, fitting_forecasts, header, misleading, old_has_two, one_tells, seven_policies,
+}
+import ./forecast { Forecast }
 import ./helpers { portfolio_of, projection_of }
 import ./legacy { Legacy }
-import ./policy { Policy }
 
 with Env = FakeEnv.new(),
   Fs, Disk = FakeDisk.new(),
@@ -75,8 +77,6 @@ test "an exception in any call of Python ends the run, with no report" {
   expect Log.lines == [`standins: the Python module failed: "ValueError: boom"`]
 }
 
-const header = "id,product,age,smoker,amount,term\n"
-
 test "a portfolio can come from a file" {
   Fs.files["in"] = concat([header, "b,annuity,70,no,50,1\na,term,40,yes,1000,10\n"])
   Env.arguments = ["in"]
@@ -105,24 +105,7 @@ test "a file can't be mixed with options that make policies up" {
   expect main() == 2 and Stdout.out == ""
 }
 
-// Three policies, of which the second is typical in the fitting forecasts. The first, which is the
-// old stand-in, is typical in the held-out ones.
-type Misleading {}
-
-Misleading is Legacy {
-  fn make_up_policies(self, _count: Int, _seed: u64) -> List<Policy> {
-    portfolio_of([:term, :term, :term])
-  }
-
-  fn project(self, _policies: [Policy], basis: Basis, _year_count: Size) -> List<Payouts> {
-    is_fitting = Forecast.all.any(each => each.basis() == basis and each.purpose == :fitting)
-    projection_of(if is_fitting { [[10], [20], [30]] } else { [[50], [0], [100]] }).payouts
-  }
-
-  fn group_by_age_band(self, _policies: [Policy]) -> List<Size> { [0, 0, 0] }
-}
-
-test "held-out errors are printed, and change nothing" with Legacy = Misleading {} {
+test "held-out errors are printed, and change nothing" with Legacy = misleading() {
   Env.arguments = ["--policies", "3"]
   expect main() == 0
   expect Stdout.out == """
@@ -161,7 +144,7 @@ test "held-out errors are printed, and change nothing" with Legacy = Misleading 
     """
 }
 
-test "--members lists each policy's stand-ins first" with Legacy = Misleading {} {
+test "--members lists each policy's stand-ins first" with Legacy = misleading() {
   Env.arguments = ["--policies", "3", "--members"]
   expect main() == 0
   expect Stdout.out.starts_with("""
@@ -175,33 +158,10 @@ test "--members lists each policy's stand-ins first" with Legacy = Misleading {}
     """)
 }
 
-// Three policies that pay alike under every forecast but one.
-type OneTells { forecast: Forecast, rows: List<List<Cents>>, by_age: List<Size> }
-
-OneTells is Legacy {
-  fn make_up_policies(self, _count: Int, _seed: u64) -> List<Policy> {
-    portfolio_of([:term, :term, :term])
-  }
-
-  fn project(self, _policies: [Policy], basis: Basis, _year_count: Size) -> List<Payouts> {
-    projection_of(if basis == @forecast.basis() { @rows } else { [[10], [10], [10]] }).payouts
-  }
-
-  fn group_by_age_band(self, _policies: [Policy]) -> List<Size> { @by_age }
-}
-
-const fitting_forecasts: List<Forecast> = [
-  :central,
-  :short_lives,
-  :long_lives,
-  :many_lapses,
-  :high_inflation,
-]
-
 test "any one fitting forecast can decide the new stand-in, and no held-out one can" {
   forecast = each(Forecast.all)
   Env.arguments = ["--policies", "3", "--members"]
-  with Legacy = OneTells { forecast, rows: [[10], [20], [30]], by_age: [2, 2, 2] } {
+  with Legacy = one_tells(forecast, rows: [[10], [20], [30]], by_age: [2, 2, 2]) {
     expect main() == 0
   }
 
@@ -212,7 +172,7 @@ test "any one fitting forecast can decide the new stand-in, and no held-out one 
 test "any one fitting forecast can keep the old selection, and no held-out one can" {
   forecast = each(Forecast.all)
   Env.arguments = ["--policies", "3", "--stand-ins", "1"]
-  with Legacy = OneTells { forecast, rows: [[10], [10], [70]], by_age: [0, 0, 2] } {
+  with Legacy = one_tells(forecast, rows: [[10], [10], [70]], by_age: [0, 0, 2]) {
     expect main() == 0
   }
 
@@ -223,7 +183,7 @@ test "any one fitting forecast can keep the old selection, and no held-out one c
 test "any one held-out forecast shows in the table of products, and no fitting one does" {
   forecast = each(Forecast.all)
   Env.arguments = ["--policies", "3"]
-  with Legacy = OneTells { forecast, rows: [[10], [20], [30]], by_age: [2, 2, 2] } {
+  with Legacy = one_tells(forecast, rows: [[10], [20], [30]], by_age: [2, 2, 2]) {
     expect main() == 0
   }
 
@@ -574,7 +534,7 @@ test "a wrong --within is refused before anything is projected, with each missin
 test "one fitting forecast can call for more stand-ins, and a held-out one is only reported" {
   forecast = each(Forecast.all)
   Env.arguments = ["--policies", "3", "--within", "5"]
-  with Legacy = OneTells { forecast, rows: [[10], [10], [70]], by_age: [0, 0, 0] } {
+  with Legacy = one_tells(forecast, rows: [[10], [10], [70]], by_age: [0, 0, 0]) {
     expect main() == 0
   }
 
@@ -590,14 +550,14 @@ test "one fitting forecast can call for more stand-ins, and a held-out one is on
 test "under a ceiling, any one fitting forecast can make the exit code 4, and no held-out one can" {
   forecast = each(Forecast.all)
   Env.arguments = ["--policies", "3", "--within", "5", "--stand-ins", "1"]
-  with Legacy = OneTells { forecast, rows: [[10], [10], [70]], by_age: [0, 0, 0] } {
+  with Legacy = one_tells(forecast, rows: [[10], [10], [70]], by_age: [0, 0, 0]) {
     expect main() == if fitting_forecasts.has(forecast) { 4 } else { 0 }
   }
 }
 
 test "the exit code goes by the kept selection, even if the new one is over" {
   Env.arguments = ["--policies", "3", "--within", "5", "--stand-ins", "1"]
-  with Legacy = OneTells { forecast: :central, rows: [[10], [10], [70]], by_age: [0, 0, 2] } {
+  with Legacy = one_tells(:central, rows: [[10], [10], [70]], by_age: [0, 0, 2]) {
     expect main() == 0
   }
 
@@ -931,19 +891,12 @@ test "a list that leaves out a product is refused, and so is a third decimal" {
   expect Log.lines.size == 1 and Log.lines[0].contains(named)
 }
 
-test "--csv prints the kept selection of made-up policies" with Legacy = Misleading {} {
+test "--csv prints the kept selection of made-up policies" with Legacy = misleading() {
   Env.arguments = ["--policies", "3", "--csv"]
   expect main() == 0
   expect Log.lines == ["standins: term is out by up to 0.00% on the fitting forecasts"]
   expect Stdout.out == "{csv_header}P1,term,40,no,1000,10,3\n"
   expect Legacy.project.calls.size == fitting_forecasts.size
-}
-
-const csv_header = "id,product,age,smoker,amount,term,weight\n"
-
-// The old selection has two stand-ins and no error, so it beats any that has one.
-fn old_has_two() -> OneTells {
-  OneTells { forecast: :central, rows: [[10], [10], [70]], by_age: [0, 0, 2] }
 }
 
 test "--csv prints the old selection if it's kept" with Legacy = old_has_two() {
@@ -974,7 +927,7 @@ test "a selection that's too large for --csv is refused even if it's over a tole
 
 test "an old selection that's too large doesn't stop --csv if it loses" {
   Env.arguments = ["--policies", "3", "--csv", "--stand-ins", "1"]
-  with Legacy = OneTells { forecast: :central, rows: [[10], [20], [30]], by_age: [0, 0, 2] } {
+  with Legacy = one_tells(:central, rows: [[10], [20], [30]], by_age: [0, 0, 2]) {
     expect main() == 0
   }
 
@@ -985,13 +938,6 @@ test "--csv is refused with --members" {
   expect report_for(seven_policies, ["--csv", "--members"], exit_code: 2) == ""
   expect Log.lines.any(line => line.contains("--csv doesn't go with --members"))
 }
-
-// CSVs that the owner gave, for portfolios that the real module projects.
-const seven_policies: [Str] = [
-  "A1,annuity,69,no,3600,1", "T1,term,38,no,180000,20", "E1,endowment,34,no,27000,10",
-  "T2,term,45,no,165000,20", "A2,annuity,71,no,5200,1", "T3,term,45,no,275000,20",
-  "A3,annuity,69,no,7040,1",
-]
 
 test "the CSV's rows are in the portfolio's order" {
   expect report_for(seven_policies, ["--csv", "--stand-ins", "3"]) == """
@@ -1095,7 +1041,7 @@ test "a product that's over its tolerance is told apart" {
 test "any one fitting forecast shows in the error that comes with a CSV, and no held-out one does" {
   forecast = each(Forecast.all)
   Env.arguments = ["--policies", "3", "--csv"]
-  with Legacy = OneTells { forecast, rows: [[10], [10], [70]], by_age: [0, 0, 0] } {
+  with Legacy = one_tells(forecast, rows: [[10], [10], [70]], by_age: [0, 0, 0]) {
     expect main() == 0
   }
 
