@@ -12,6 +12,31 @@ with Env = FakeEnv.new(),
   Log = FakeLog.new(),
   Stdout, Console = FakeStdout.new()
 
+pub data Run { exit_code: u8, stdout: Text, stderr: List<Text> }
+
+pub fn Run.is_refused(self) -> Bool { @exit_code == 2 and @stdout == "" }
+
+pub fn run_command(arguments: [Str], files: [(Str, Str)] = []) -> Run {
+  with Env = FakeEnv.new(),
+      Fs, Disk = FakeDisk.new(),
+      Log = FakeLog.new(),
+      Stdout, Console = FakeStdout.new() {
+    for argument in arguments { Env.arguments.push(argument) }
+    for (name, text) in files { Fs.files[name] = copy text.bytes }
+    exit_code = main()
+    Run { exit_code, stdout: Stdout.out.utf8() else panic("output is text"), stderr: Log.lines }
+  }
+}
+
+// The portfolio is in a file called "in".
+pub fn run_on_file(text: Str, options: [Str] = []) -> Run {
+  run_command(["in"] + options, [("in", text)])
+}
+
+pub fn run_on_rows(rows: [Str], options: [Str] = []) -> Run {
+  run_on_file("{header}{rows.join("\n")}\n", options)
+}
+
 test "the new selection has no more stand-ins than the old, and beats it on made-up policies" {
   Env.arguments = ["--policies", "300"]
   expect main() == 0
@@ -25,56 +50,6 @@ test "the old selection is kept when the new one has too few stand-ins to match 
   expect main() == 0
   expect Stdout.out.contains("\nNew selection, by payout shape: 3 stand-ins for 20 policies\n")
   expect Stdout.out.contains("\nKept the old selection")
-}
-
-test "a portfolio needs a policy" {
-  Env.arguments = ["--policies", "0"]
-  expect main() == 2 and Stdout.out == ""
-}
-
-test "each product needs a stand-in" {
-  Env.arguments = ["--policies", "50", "--stand-ins", "2"]
-  expect main() == 2 and Stdout.out == ""
-  expect Log.lines == ["standins: --stand-ins must be at least 3, one for each product"]
-}
-
-test "a wrong answer from Python ends the run" {
-  Env.arguments = ["--policies", "2"]
-  Legacy.group_by_age_band.answer_next([0, 2])
-  expect main() == 1 and Stdout.out == ""
-  expect Log.lines
-    == ["standins: the Python module didn't give each policy a stand-in of its own product"]
-}
-
-test "so does an answer for the wrong number of policies" {
-  Env.arguments = ["--policies", "2"]
-  if each(true, false) {
-    Legacy.make_up_policies.answer_next(portfolio_of([:term, :term, :term]))
-  } else {
-    Legacy.project.answer_next(projection_of([[1], [1], [1]]).payouts)
-  }
-
-  expect main() == 1 and Stdout.out == ""
-  expect Log.lines == ["standins: the Python module returned the wrong number of policies"]
-}
-
-// A run on made-up policies calls Python for them, for the age bands, and for each forecast.
-const python_calls = 12
-
-test "an exception in any call of Python ends the run, with no report" {
-  Env.arguments = ["--policies", "1"]
-  failure = glue.LibraryError { message: "ValueError: boom" }
-  match each(0..python_calls) {
-    0 => Legacy.make_up_policies.answer_next(failure)
-    1 => Legacy.group_by_age_band.answer_next(failure)
-    call => {
-      for _ in 2..call { Legacy.project.answer_next(projection_of([[1]]).payouts) }
-      Legacy.project.answer_next(failure)
-    }
-  }
-
-  expect main() == 1 and Stdout.out == ""
-  expect Log.lines == [`standins: the Python module failed: "ValueError: boom"`]
 }
 
 test "a portfolio can come from a file" {
@@ -97,12 +72,6 @@ test "a file that's missing or wrong is refused" {
   Env.arguments = [name]
   expect main() == 2 and Stdout.out == ""
   expect Log.lines.size == 1 and Log.lines[0].contains(message)
-}
-
-test "a file can't be mixed with options that make policies up" {
-  Fs.files["in"] = concat([header, "a,term,40,no,1000,10\n"])
-  Env.arguments = ["in", each("--policies", "--seed"), "5"]
-  expect main() == 2 and Stdout.out == ""
 }
 
 test "held-out errors are printed, and change nothing" with Legacy = misleading() {
@@ -518,19 +487,6 @@ test "the table of products is there when the old selection is kept" {
     """
 }
 
-test "a wrong --within is refused before anything is projected, with each missing product" {
-  (within, message) = each(
-    ("-5", "takes percentages from 0 to 100, in digits, with at most two decimals"),
-    ("", "takes percentages from 0 to 100, in digits, with at most two decimals"),
-    ("endowment=5", "must name every product in the portfolio (missing: term, annuity)"),
-    ("term=5,endowment=5,anuity=5", "names something that isn't a product (missing: annuity)"),
-  )
-  Env.arguments = ["--policies", "50", "--within", within]
-  expect main() == 2 and Stdout.out == ""
-  expect Log.lines == ["standins: --within {message}"]
-  expect Legacy.project never called
-}
-
 test "one fitting forecast can call for more stand-ins, and a held-out one is only reported" {
   forecast = each(Forecast.all)
   Env.arguments = ["--policies", "3", "--within", "5"]
@@ -881,16 +837,6 @@ test "a ceiling that's too low gets the whole report, and exit code 4" {
     """
 }
 
-test "a list that leaves out a product is refused, and so is a third decimal" {
-  rows = [
-    "T1,term,40,no,200000,20", "T2,term,42,no,260000,20", "T3,term,44,no,190000,20",
-    "A1,annuity,66,no,4000,1", "A2,annuity,67,no,5200,1", "A3,annuity,69,no,5000,1",
-  ]
-  (within, named) = each(("term=5,endowment=5", "annuity"), ("2.125", "--within"))
-  expect report_for(rows, ["--within", within], exit_code: 2) == ""
-  expect Log.lines.size == 1 and Log.lines[0].contains(named)
-}
-
 test "--csv prints the kept selection of made-up policies" with Legacy = misleading() {
   Env.arguments = ["--policies", "3", "--csv"]
   expect main() == 0
@@ -932,11 +878,6 @@ test "an old selection that's too large doesn't stop --csv if it loses" {
   }
 
   expect Stdout.out == "{csv_header}P1,term,40,no,1000,10,3\n"
-}
-
-test "--csv is refused with --members" {
-  expect report_for(seven_policies, ["--csv", "--members"], exit_code: 2) == ""
-  expect Log.lines.any(line => line.contains("--csv doesn't go with --members"))
 }
 
 test "the CSV's rows are in the portfolio's order" {
@@ -1009,11 +950,6 @@ test "a selection that's over a tolerance gets the whole CSV, and exit code 4" {
     T2,term,42,no,200000,12,3
 
     """
-}
-
-test "the CSV needs a row for each product" {
-  expect report_for(seven_policies, ["--csv", "--stand-ins", "2"], exit_code: 2) == ""
-  expect Log.lines == ["standins: --stand-ins must be at least 3, one for each product"]
 }
 
 test "a CSV comes with each product's own error" {
