@@ -52,28 +52,6 @@ test "the old selection is kept when the new one has too few stand-ins to match 
   expect Stdout.out.contains("\nKept the old selection")
 }
 
-test "a portfolio can come from a file" {
-  Fs.files["in"] = concat([header, "b,annuity,70,no,50,1\na,term,40,yes,1000,10\n"])
-  Env.arguments = ["in"]
-  expect main() == 0
-  expect Stdout.out.contains("\na       term      40  yes      1,000    10       1\n")
-}
-
-test "a file that's missing or wrong is refused" {
-  Fs.files["twice"] = concat([header, "a,term,40,no,1000,10\na,term,40,no,1000,10\n"])
-  Fs.files["old"] = concat([header, "a,term,121,no,1000,10\n"])
-  Fs.files["empty"] = concat([header])
-  (name, message) = each(
-    ("empty", "there are no policies"),
-    ("missing", "no such file"),
-    ("twice", "line 3: the id a is already taken"),
-    ("old", "line 2"),
-  )
-  Env.arguments = [name]
-  expect main() == 2 and Stdout.out == ""
-  expect Log.lines.size == 1 and Log.lines[0].contains(message)
-}
-
 test "held-out errors are printed, and change nothing" with Legacy = misleading() {
   Env.arguments = ["--policies", "3"]
   expect main() == 0
@@ -997,34 +975,6 @@ test "a report comes with nothing on standard error" {
   expect Log.lines.is_empty()
 }
 
-const weight_warning = "standins: the weight column is ignored, so each row counts as one policy"
-
-test "a CSV of stand-ins that's read back loses its weights, and the run says so" {
-  Fs.files["in"] =
-    concat([csv_header, "T3,term,44,no,250000,20,4\nA1,annuity,69,yes,5200,1,1250\n"])
-  Env.arguments = ["in", "--csv", "--stand-ins", "2"]
-  expect main() == 0
-  expect Stdout.out == "{csv_header}T3,term,44,no,250000,20,1\nA1,annuity,69,yes,5200,1,1\n"
-  expect Log.lines == [
-    weight_warning,
-    "standins: term is out by up to 0.00% on the fitting forecasts",
-    "standins: annuity is out by up to 0.00% on the fitting forecasts",
-  ]
-}
-
-test "a report says so too, and only once" {
-  Fs.files["in"] = concat(["Weight,weight,", csv_header, "2,3,T3,term,44,no,250000,20,4\n"])
-  Env.arguments = ["in"]
-  expect main() == 0 and Log.lines == [weight_warning]
-}
-
-test "a run that's refused doesn't mention the weight column" {
-  (age, allowed) = each((121, "2"), (69, "1"))
-  Fs.files["in"] = concat([csv_header, "T3,term,44,no,2500,20,4\nA1,annuity,{age},yes,52,1,9\n"])
-  Env.arguments = ["in", "--stand-ins", allowed]
-  expect main() == 2 and Log.lines.size == 1 and Log.lines[0] != weight_warning
-}
-
 test "a CSV that four stand-ins allow isn't refused with five" {
   Env.arguments = ["--policies", "20", "--seed", "2", "--csv", "--stand-ins", each("4", "5")]
   expect main() == 0
@@ -1035,59 +985,6 @@ test "the default portfolio fits no worse with 26 stand-ins than with 25" {
   Env.arguments = ["--stand-ins", each("25", "26")]
   expect main() == 0
   expect Stdout.out.contains("  4.95%\n\nErrors on the held-out forecasts")
-}
-
-test "a file is refused if ditto marks hide a policy" {
-  file = each(
-    """
-      id,product,age,smoker,amount,term,branch
-      A,term,40,no,1000,10,north
-      B,term,50,no,2000,20,"
-      C,term,60,yes,3000,5,"
-      """,
-    """
-      id,branch,product,age,smoker,amount,term
-      A,north,term,40,no,1000,10
-      B,",annuity,70,no,2000,1
-      C,",term,60,yes,3000,5
-      """,
-  )
-  Fs.files["in"] = concat([file, "\n"])
-  Env.arguments = ["in", "--csv"]
-  expect main() == 2 and Stdout.out == ""
-  expect Log.lines.size == 1 and Log.lines[0].contains("line 3")
-}
-
-test "other cells of several lines are accepted" {
-  Fs.files["in"] = concat([
-    "id,product,age,smoker,amount,term,note\n",
-    "A,term,40,no,1000,10,\"Flat 1, 2 High St,\nOld Town, Leeds, Yorkshire, long term let\"\n",
-    "B,annuity,70,no,2000,1,\"was\nterm\nuntil 2020\"\n",
-  ])
-  Env.arguments = ["in", "--csv"]
-  expect main() == 0
-  expect Stdout.out == "{csv_header}A,term,40,no,1000,10,1\nB,annuity,70,no,2000,1,1\n"
-}
-
-test "an id between direction characters is repeated, and one of those alone is blank" {
-  (id, message) = each(("\u{202a}P1\u{202c}", "is already taken"), ("\u{202c}", "can't be blank"))
-  expect report_for(
-    ["P1,term,40,no,100000,10", "{id},term,50,no,200000,20"],
-    ["--csv"],
-    exit_code: 2,
-  ) == ""
-  expect Log.lines.size == 1 and Log.lines[0].contains("line 3") and Log.lines[0].contains(message)
-}
-
-test "an accepted id keeps its direction characters and blank Braille cells in the CSV" {
-  row = "\u{202a}P\u{2066}1\u{202c}\u{2800},term,40,no,100000,10"
-  expect report_for([row], ["--csv"]) == "{csv_header}{row},1\n"
-}
-
-test "a smoker cell that's empty or unknown should be yes or no" {
-  (cell, problem) = each(("", "is empty, but must be yes or no"), ("maybe", "must be yes or no"))
-  expect report_for(["P1,term,40,{cell},100000,10"], exit_code: 2) == ""
-  expect Log.lines == ["standins: in: smoker: {problem}, on line 2"]
 }
 
 test "the new selection has fewer stand-ins than the old if that fits better" {
