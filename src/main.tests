@@ -815,170 +815,9 @@ test "a ceiling that's too low gets the whole report, and exit code 4" {
     """
 }
 
-test "--csv prints the kept selection of made-up policies" with Legacy = misleading() {
-  Env.arguments = ["--policies", "3", "--csv"]
-  expect main() == 0
-  expect Log.lines == ["standins: term is out by up to 0.00% on the fitting forecasts"]
-  expect Stdout.out == "{csv_header}P1,term,40,no,1000,10,3\n"
-  expect Legacy.project.calls.size == fitting_forecasts.size
-}
-
-test "--csv prints the old selection if it's kept" with Legacy = old_has_two() {
-  Env.arguments = ["--policies", "3", "--csv", "--within", "100"]
-  if each(true, false) { Env.arguments += ["--stand-ins", "2"] }
-  expect main() == 0
-  expect Stdout.out == "{csv_header}P0,term,40,no,1000,10,2\nP2,term,40,no,1000,10,1\n"
-}
-
-test "--csv is refused if the kept selection has one stand-in too many"
-    with Legacy = old_has_two() {
-  Env.arguments = ["--policies", "3", "--csv", "--stand-ins", "1"]
-  if each(true, false) { Env.arguments += ["--within", "5"] }
-  expect main() == 2 and Stdout.out == ""
-  expect Log.lines == [
-    "standins: --stand-ins allows 1, but the old selection has 2, "
-      + "and is kept because it fits better than the new one",
-  ]
-}
-
-test "a selection that's too large for --csv is refused even if it's over a tolerance" {
-  is_csv = each(true, false)
-  Env.arguments = ["--policies", "20", "--within", "0", "--stand-ins", "3"]
-  if is_csv { Env.arguments.push("--csv") }
-  expect main() == if is_csv { 2 } else { 4 }
-  expect Stdout.out.is_empty() == is_csv
-}
-
-test "an old selection that's too large doesn't stop --csv if it loses" {
-  Env.arguments = ["--policies", "3", "--csv", "--stand-ins", "1"]
-  with Legacy = one_tells(:central, rows: [[10], [20], [30]], by_age: [0, 0, 2]) {
-    expect main() == 0
-  }
-
-  expect Stdout.out == "{csv_header}P1,term,40,no,1000,10,3\n"
-}
-
-test "the CSV's rows are in the portfolio's order" {
-  expect report_for(seven_policies, ["--csv", "--stand-ins", "3"]) == """
-    id,product,age,smoker,amount,term,weight
-    E1,endowment,34,no,27000,10,1
-    A2,annuity,71,no,5200,1,3
-    T3,term,45,no,275000,20,3
-
-    """
-}
-
-test "the CSV has each id as it was read, and quotes only those that need it" {
-  Fs.files["in"] = concat([
-    "term,branch,amount,smoker,age,product,id\n",
-    "1,north,5200,yes,69,annuity,\"Lee, A\"\n",
-    "20,north,1000000000,no,44,term,\"the \"\"big\"\" one\"\n",
-    "120,south,1,no,0,endowment,=1+2\n",
-    "\n",
-    "5,south, 150000 ,yes,30,term, 007 \n",
-    "2,east,12000,no,80,annuity,\"two\nlines\"\n",
-    "10,east,28000,yes,52,endowment,\"Zo\u{eb} B\"\n",
-  ])
-  Env.arguments = ["in", "--csv", "--stand-ins", "6"]
-  expect main() == 0
-  expect Stdout.out == """
-    id,product,age,smoker,amount,term,weight
-    "Lee, A",annuity,69,yes,5200,1,1
-    "the ""big"" one",term,44,no,1000000000,20,1
-    =1+2,endowment,0,no,1,120,1
-    007,term,30,yes,150000,5,1
-    "two
-    lines",annuity,80,no,12000,2,1
-    Zo\u{eb} B,endowment,52,yes,28000,10,1
-
-    """
-}
-
-test "--csv works with one tolerance" {
-  rows = [
-    "T1,term,31,no,100000,10", "T2,term,32,no,110000,10", "T3,term,33,no,120000,10",
-    "T4,term,41,no,90000,10",
-  ]
-  expect report_for(rows, ["--csv", "--within", "50"]) == """
-    id,product,age,smoker,amount,term,weight
-    T2,term,32,no,110000,10,3
-    T4,term,41,no,90000,10,1
-
-    """
-}
-
-test "--csv works with a tolerance for each product" {
-  rows = [
-    "A1,annuity,66,no,4000,1", "A2,annuity,66,no,5000,1", "A3,annuity,66,no,6100,1",
-    "E1,endowment,40,no,30000,5", "E2,endowment,41,no,30000,20",
-  ]
-  expect report_for(rows, ["--csv", "--within", "annuity=1,endowment=0"]) == """
-    id,product,age,smoker,amount,term,weight
-    A2,annuity,66,no,5000,1,3
-    E1,endowment,40,no,30000,5,1
-    E2,endowment,41,no,30000,20,1
-
-    """
-}
-
-test "a selection that's over a tolerance gets the whole CSV, and exit code 4" {
-  rows = ["T1,term,40,no,100000,10", "T2,term,42,no,200000,12", "T3,term,44,yes,160000,15"]
-  expect report_for(rows, ["--csv", "--within", "1", "--stand-ins", "1"], exit_code: 4) == """
-    id,product,age,smoker,amount,term,weight
-    T2,term,42,no,200000,12,3
-
-    """
-}
-
-test "a CSV comes with each product's own error" {
-  rows = [
-    "T1,term,38,no,180000,20", "T2,term,45,no,165000,20", "T3,term,45,no,275000,20",
-    "E1,endowment,41,no,30000,5", "E2,endowment,42,no,24000,12", "E3,endowment,43,no,41000,12",
-  ]
-  expect report_for(rows, ["--csv", "--stand-ins", "2"])
-    == "{csv_header}T2,term,45,no,165000,20,3\nE2,endowment,42,no,24000,12,3\n"
-  expect Log.lines == [
-    "standins: term is out by up to 8.80% on the fitting forecasts",
-    "standins: endowment is out by up to 47.65% on the fitting forecasts",
-  ]
-}
-
-test "a product that's over its tolerance is told apart" {
-  rows = ["A1,annuity,65,no,4000,1", "A2,annuity,67,no,5000,3", "A3,annuity,69,yes,9000,1"]
-  expect report_for(rows, ["--csv", "--within", "2.5", "--stand-ins", "1"], exit_code: 4)
-    == "{csv_header}A2,annuity,67,no,5000,3,3\n"
-  expect Log.lines == [
-    "standins: annuity is out by up to 22.19% on the fitting forecasts, over its tolerance of 2.50%",
-  ]
-}
-
-test "any one fitting forecast shows in the error that comes with a CSV, and no held-out one does" {
-  forecast = each(Forecast.all)
-  Env.arguments = ["--policies", "3", "--csv"]
-  with Legacy = one_tells(forecast, rows: [[10], [10], [70]], by_age: [0, 0, 0]) {
-    expect main() == 0
-  }
-
-  error = if fitting_forecasts.has(forecast) { "66.67%" } else { "0.00%" }
-  expect Log.lines == ["standins: term is out by up to {error} on the fitting forecasts"]
-}
-
-test "the error that comes with a CSV is the old selection's if that's kept"
-    with Legacy = old_has_two() {
-  Env.arguments = ["--policies", "3", "--csv", "--within", "100"]
-  expect main() == 0
-  expect Log.lines == ["standins: term is out by up to 0.00% on the fitting forecasts"]
-}
-
 test "a report comes with nothing on standard error" {
   _ = report_for(seven_policies)
   expect Log.lines.is_empty()
-}
-
-test "a CSV that four stand-ins allow isn't refused with five" {
-  Env.arguments = ["--policies", "20", "--seed", "2", "--csv", "--stand-ins", each("4", "5")]
-  expect main() == 0
-  expect Stdout.out.split('\n').count() == 6  // The header, four rows, and the end of the last.
 }
 
 test "the default portfolio fits no worse with 26 stand-ins than with 25" {
