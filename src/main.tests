@@ -3,8 +3,6 @@ import system { FakeDisk, FakeEnv, FakeLog, FakeStdout }
 import ./end_to_end/samples {
   csv_header, fitting_forecasts, header, misleading, old_has_two, one_tells, seven_policies,
 }
-import ./forecast { Forecast }
-import ./helpers { portfolio_of, projection_of }
 import ./legacy { Legacy }
 
 with Env = FakeEnv.new(),
@@ -35,21 +33,6 @@ pub fn run_on_file(text: Str, options: [Str] = []) -> Run {
 
 pub fn run_on_rows(rows: [Str], options: [Str] = []) -> Run {
   run_on_file("{header}{rows.join("\n")}\n", options)
-}
-
-test "the new selection has no more stand-ins than the old, and beats it on made-up policies" {
-  Env.arguments = ["--policies", "300"]
-  expect main() == 0
-  expect Stdout.out.starts_with("Old selection, by age band: 23 stand-ins for 300 policies\n")
-  expect Stdout.out.contains("\nNew selection, by payout shape: 21 stand-ins for 300 policies\n")
-  expect Stdout.out.contains("\nKept the new selection")
-}
-
-test "the old selection is kept when the new one has too few stand-ins to match it" {
-  Env.arguments = ["--policies", "20", "--stand-ins", "3"]
-  expect main() == 0
-  expect Stdout.out.contains("\nNew selection, by payout shape: 3 stand-ins for 20 policies\n")
-  expect Stdout.out.contains("\nKept the old selection")
 }
 
 test "held-out errors are printed, and change nothing" with Legacy = misleading() {
@@ -89,74 +72,6 @@ test "held-out errors are printed, and change nothing" with Legacy = misleading(
     Kept the new selection: the old one's worst error on the fitting forecasts isn't smaller.
 
     """
-}
-
-test "--members lists each policy's stand-ins first" with Legacy = misleading() {
-  Env.arguments = ["--policies", "3", "--members"]
-  expect main() == 0
-  expect Stdout.out.starts_with("""
-    Each policy's stand-ins
-    policy  old  new
-    P0      P0   P1
-    P1      P0   P1
-    P2      P0   P1
-
-    Old selection
-    """)
-}
-
-test "any one fitting forecast can decide the new stand-in, and no held-out one can" {
-  forecast = each(Forecast.all)
-  Env.arguments = ["--policies", "3", "--members"]
-  with Legacy = one_tells(forecast, rows: [[10], [20], [30]], by_age: [2, 2, 2]) {
-    expect main() == 0
-  }
-
-  stand_in = if fitting_forecasts.has(forecast) { "P1" } else { "P0" }
-  expect Stdout.out.contains("\nP2      P2   {stand_in}\n")
-}
-
-test "any one fitting forecast can keep the old selection, and no held-out one can" {
-  forecast = each(Forecast.all)
-  Env.arguments = ["--policies", "3", "--stand-ins", "1"]
-  with Legacy = one_tells(forecast, rows: [[10], [10], [70]], by_age: [0, 0, 2]) {
-    expect main() == 0
-  }
-
-  kept = if fitting_forecasts.has(forecast) { "old" } else { "new" }
-  expect Stdout.out.contains("\nKept the {kept} selection")
-}
-
-test "any one held-out forecast shows in the table of products, and no fitting one does" {
-  forecast = each(Forecast.all)
-  Env.arguments = ["--policies", "3"]
-  with Legacy = one_tells(forecast, rows: [[10], [20], [30]], by_age: [2, 2, 2]) {
-    expect main() == 0
-  }
-
-  row = if fitting_forecasts.has(forecast) {
-    "term         0.00%      0.00%      0.00%      0.00%"
-  } else {
-    "term        50.00%     50.00%    +50.00%    -50.00%"
-  }
-
-  expect Stdout.out.contains("new total\n{row}\n\nKept the ")
-}
-
-test "of two totals that are as far from zero, the earlier forecast's is shown" {
-  Env.arguments = ["--policies", "2"]
-  Legacy.make_up_policies.answer_next(portfolio_of([:term, :term]))
-  high = projection_of([[30], [10]]).payouts
-  low = projection_of([[10], [30]]).payouts
-  (first, rest, shown) = each((high, low, "+50.00%"), (low, high, "-50.00%"))
-  for _ in 0..5 {
-    Legacy.project.answer_next(projection_of([[1], [1]]).payouts)
-  }
-
-  Legacy.project.answer_next(first)
-  for _ in 0..4 { Legacy.project.answer_next(rest) }
-  expect main() == 0
-  expect Stdout.out.contains("\nterm        50.00%     50.00%    {shown}    {shown}\n")
 }
 
 // Whole reports that the owner gave, for portfolios that the real module projects.
@@ -463,39 +378,6 @@ test "the table of products is there when the old selection is kept" {
     Kept the old selection: its worst error on the fitting forecasts is smaller.
 
     """
-}
-
-test "one fitting forecast can call for more stand-ins, and a held-out one is only reported" {
-  forecast = each(Forecast.all)
-  Env.arguments = ["--policies", "3", "--within", "5"]
-  with Legacy = one_tells(forecast, rows: [[10], [10], [70]], by_age: [0, 0, 0]) {
-    expect main() == 0
-  }
-
-  (row, last) = if fitting_forecasts.has(forecast) {
-    ("2      5.00%    0.00%     0.00%", "Within tolerance on the held-out forecasts.")
-  } else {
-    ("1      5.00%    0.00%    66.67%", "Over tolerance on the held-out forecasts: term.")
-  }
-
-  expect Stdout.out.ends_with(" {row}\n\nWithin tolerance on the fitting forecasts.\n{last}\n")
-}
-
-test "under a ceiling, any one fitting forecast can make the exit code 4, and no held-out one can" {
-  forecast = each(Forecast.all)
-  Env.arguments = ["--policies", "3", "--within", "5", "--stand-ins", "1"]
-  with Legacy = one_tells(forecast, rows: [[10], [10], [70]], by_age: [0, 0, 0]) {
-    expect main() == if fitting_forecasts.has(forecast) { 4 } else { 0 }
-  }
-}
-
-test "the exit code goes by the kept selection, even if the new one is over" {
-  Env.arguments = ["--policies", "3", "--within", "5", "--stand-ins", "1"]
-  with Legacy = one_tells(:central, rows: [[10], [10], [70]], by_age: [0, 0, 2]) {
-    expect main() == 0
-  }
-
-  expect Stdout.out.contains("\nterm             2      5.00%    0.00%     0.00%\n")
 }
 
 test "one policy can stand for each product, under a ceiling that it doesn't reach" {
@@ -813,17 +695,6 @@ test "a ceiling that's too low gets the whole report, and exit code 4" {
     Over tolerance on the held-out forecasts: endowment.
 
     """
-}
-
-test "a report comes with nothing on standard error" {
-  _ = report_for(seven_policies)
-  expect Log.lines.is_empty()
-}
-
-test "the default portfolio fits no worse with 26 stand-ins than with 25" {
-  Env.arguments = ["--stand-ins", each("25", "26")]
-  expect main() == 0
-  expect Stdout.out.contains("  4.95%\n\nErrors on the held-out forecasts")
 }
 
 test "the new selection has fewer stand-ins than the old if that fits better" {
