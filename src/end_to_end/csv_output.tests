@@ -115,6 +115,16 @@ test "--csv is refused if the kept selection has one stand-in too many"
   ]
 }
 
+test "a file's old selection can be too large for --csv, as a made-up one's can" {
+  rows = [
+    "T1,term,31,no,100000,10", "T2,term,32,no,110000,10", "T3,term,33,no,120000,10",
+    "T4,term,41,no,90000,10",
+  ]
+  run = run_on_rows(rows, ["--csv", "--stand-ins", "1"])
+  expect run.is_refused()
+  expect run.stderr.size == 1 and run.stderr[0].contains("the old selection has 2")
+}
+
 test "a selection that's too large for --csv is refused even if it's over a tolerance" {
   arguments = ["--policies", "20", "--within", "0", "--stand-ins", "3"]
   expect run_command(arguments + ["--csv"]).is_refused()
@@ -157,6 +167,26 @@ test "a product that's over its tolerance is told apart" {
   expect run.exit_code == 4 and run.stdout == "{csv_header}A2,annuity,67,no,5000,3,3\n"
   expect run.stderr == [
     "standins: annuity is out by up to 22.19% on the fitting forecasts, over its tolerance of 2.50%",
+  ]
+}
+
+test "of two products, only the one that's over its own tolerance is said to be" {
+  rows = [
+    "T1,term,40,no,100000,10", "T2,term,43,no,250000,15", "A1,annuity,66,no,4000,1",
+    "A2,annuity,68,no,5000,1",
+  ]
+  run = run_on_rows(rows, ["--csv", "--within", "term=65,annuity=2", "--stand-ins", "3"])
+  expect run.exit_code == 4
+  expect run.stdout == """
+    id,product,age,smoker,amount,term,weight
+    T1,term,40,no,100000,10,2
+    A1,annuity,66,no,4000,1,1
+    A2,annuity,68,no,5000,1,1
+
+    """
+  expect run.stderr == [
+    "standins: term is out by up to 67.97% on the fitting forecasts, over its tolerance of 65.00%",
+    "standins: annuity is out by up to 0.00% on the fitting forecasts",
   ]
 }
 

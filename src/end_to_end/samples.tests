@@ -1,4 +1,4 @@
-// Portfolios that several of these files use.
+// What several of these files share: texts, a portfolio, and a fake of the Python module.
 import ../forecast { Basis, Cents, Forecast, Payouts }
 import ../helpers { portfolio_of, projection_of }
 import ../legacy { Legacy }
@@ -6,6 +6,9 @@ import ../policy { Policy }
 
 pub const header = "id,product,age,smoker,amount,term\n"
 pub const csv_header = "id,product,age,smoker,amount,term,weight\n"
+
+pub const weight_warning =
+  "standins: the weight column is ignored, so each row counts as one policy"
 
 pub const seven_policies: [Str] = [
   "A1,annuity,69,no,3600,1", "T1,term,38,no,180000,20", "E1,endowment,34,no,27000,10",

@@ -1,7 +1,7 @@
 // Whole reports without --within. Those that use the real module are the owner's.
 import ../legacy { Legacy }
-import ../main { run_command, run_on_rows }
-import ./samples { misleading }
+import ../main { run_command, run_on_file, run_on_rows }
+import ./samples { header, misleading, weight_warning }
 
 test "held-out errors are printed, and change nothing" with Legacy = misleading() {
   run = run_command(["--policies", "3"])
@@ -388,6 +388,47 @@ test "the new selection has fewer stand-ins than the old if that fits better" {
     Each product at its worst on the held-out forecasts
     product  old error  new error  old total  new total
     term        20.11%      2.72%    -20.11%     -2.72%
+
+    Kept the new selection: the old one's worst error on the fitting forecasts isn't smaller.
+
+    """
+}
+
+test "a file's weights change nothing in the report" {
+  file = "WEIGHT,{header}"
+    + "900,A1,annuity,66,no,3000,1\n40,A2,annuity,67,yes,6500,2\n7,A3,annuity,69,no,5200,1\n"
+  run = run_on_file(file)
+  expect run.exit_code == 0 and run.stderr == [weight_warning]
+  expect run.stdout == """
+    Old selection, by age band: 1 stand-in for 3 policies
+    policy  product  age  smoker  amount  term  weight
+    A3      annuity   69  no       5,200     1       3
+
+    New selection, by payout shape: 1 stand-in for 3 policies
+    policy  product  age  smoker  amount  term  weight
+    A3      annuity   69  no       5,200     1       3
+
+    Errors on the fitting forecasts
+    forecast           old     new
+    central         19.20%  19.20%
+    short lives     20.08%  20.08%
+    long lives      18.51%  18.51%
+    many lapses     19.20%  19.20%
+    high inflation  20.03%  20.03%
+    worst           20.08%  20.08%
+
+    Errors on the held-out forecasts, which weren't used for choosing
+    forecast         old     new
+    pandemic      19.80%  19.80%
+    breakthrough  19.13%  19.13%
+    few lapses    19.20%  19.20%
+    deflation     18.63%  18.63%
+    stagflation   20.81%  20.81%
+    worst         20.81%  20.81%
+
+    Each product at its worst on the held-out forecasts
+    product  old error  new error  old total  new total
+    annuity     20.81%     20.81%    +20.44%    +20.44%
 
     Kept the new selection: the old one's worst error on the fitting forecasts isn't smaller.
 

@@ -118,6 +118,61 @@ test "a tolerance of 0 can be met, with more stand-ins than the old selection ha
     """
 }
 
+test "of policies that are alike, the first meets a tolerance of 0 alone" {
+  rows = [
+    "E3,endowment,45,yes,30000,12", "E1,endowment,45,yes,30000,12", "E2,endowment,45,yes,30000,12",
+  ]
+  run = run_on_rows(rows, ["--within", "0", "--members"])
+  expect run.exit_code == 0
+  expect run.stdout == """
+    Each policy's stand-ins
+    policy  old  new
+    E3      E3   E3
+    E1      E3   E3
+    E2      E3   E3
+
+    Old selection, by age band: 1 stand-in for 3 policies
+    policy  product    age  smoker  amount  term  weight
+    E3      endowment   45  yes     30,000    12       3
+
+    New selection, by payout shape: 1 stand-in for 3 policies
+    policy  product    age  smoker  amount  term  weight
+    E3      endowment   45  yes     30,000    12       3
+
+    Errors on the fitting forecasts
+    forecast          old    new
+    central         0.00%  0.00%
+    short lives     0.00%  0.00%
+    long lives      0.00%  0.00%
+    many lapses     0.00%  0.00%
+    high inflation  0.00%  0.00%
+    worst           0.00%  0.00%
+
+    Errors on the held-out forecasts, which weren't used for choosing
+    forecast        old    new
+    pandemic      0.00%  0.00%
+    breakthrough  0.00%  0.00%
+    few lapses    0.00%  0.00%
+    deflation     0.00%  0.00%
+    stagflation   0.00%  0.00%
+    worst         0.00%  0.00%
+
+    Each product at its worst on the held-out forecasts
+    product    old error  new error  old total  new total
+    endowment      0.00%      0.00%      0.00%      0.00%
+
+    Kept the new selection: the old one's worst error on the fitting forecasts isn't smaller.
+
+    The kept selection against its tolerances
+    product    stand-ins  tolerance  fitting  held-out
+    endowment          1      0.00%    0.00%     0.00%
+
+    Within tolerance on the fitting forecasts.
+    Within tolerance on the held-out forecasts.
+
+    """
+}
+
 test "each product has its own tolerance, and being over on the held-out forecasts changes nothing" {
   rows = [
     "T1,term,41,no,200000,20", "T2,term,43,yes,150000,5", "A1,annuity,65,no,4000,1",
