@@ -1,11 +1,9 @@
 // Makes the new selection, and decides between it and the old one.
 import ./accuracy { true_error, true_worst, worst_error }
-import ./clusters { Clustering, Members }
-import ./curve
-import ./exchange
 import ./fewest
 import ./forecast { Projection }
 import ./policy { Policy }
+import ./proposer { Proposer }
 import ./selection { Selection }
 import ./tolerance { Tolerances }
 
@@ -75,17 +73,11 @@ const every_size_up_to = 64
 fn select_by_shape(policies: [Policy], fitting: [Projection], count: Int) -> Selection {
   claim result.products == policies.map(policy => policy.product)
 
-  span = curve.span_of(fitting)
-  curves = List.filled_by(policies.size, policy => curve.of_policy(fitting, policy, span))
-  var clustering = Clustering.new(policies, curves), groupings = List<List<Members>>()
-  for size in 1..=min(count - 1, every_size_up_to) {
-    groupings.push(clustering.grow_to(size, curves))
-  }
+  var sizes = List<Int>(), proposer = Proposer.new(policies, fitting)
+  for size in 1..=min(count - 1, every_size_up_to) { sizes.push(size) }
+  sizes.push(count)
 
-  groupings.push(clustering.grow_to(count, curves))
-  groupings.dedup()
-
-  found = exchange.for_each_grouping(groupings, curves, span).map(stand_in_of => {
+  found = proposer.propose(sizes).map(stand_in_of => {
     Selection.checked(policies, stand_in_of)
       else panic("a stand-in is one of its own cluster, which has one product")
   })

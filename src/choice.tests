@@ -1,4 +1,7 @@
 import random
+import ./clusters { Clustering }
+import ./curve
+import ./exchange
 import ./forecast { Cents, years }
 import ./helpers { portfolio_of, projection_of, selection_of }
 import ./policy { Product }
@@ -109,8 +112,8 @@ fn best_of_each_size(policies: [Policy], fitting: [Projection], allowed: Int) ->
   var found = List<Selection>()
   for size in reverse 1..=allowed {
     if size != allowed and size > 64 { continue }
-    grouped = Clustering.new(policies, curves).grow_to(size, curves)
-    found.push(selection_of(policies, exchange.stand_in_of_each(grouped, curves, span)))
+    grouped = Clustering.new(policies, curves).grow_to(size)
+    found.push(selection_of(policies, exchange.proposals_for([grouped], curves, span)[0]))
   }
 
   found.sorted_by(each => (worst_error(each, fitting), each.stand_ins.size))[0]

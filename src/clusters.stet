@@ -17,11 +17,13 @@ const size_importance = 0.3
 // A split is usually settled within a few rounds, and one that isn't is still a valid split.
 const max_rounds = 20
 
-// The clusters so far.
-pub type Clustering { shapes: List<Curve>, clusters: List<Cluster> }
+pub type Clustering {
+  pub readonly curves: List<Curve>,  // by policy
+  shapes: List<Curve>,               // by policy
+  clusters: List<Cluster>,           // so far
+}
 
-// `curves` is by policy.
-pub fn Clustering.new(policies: [Policy], curves: [Curve]) -> Clustering {
+pub fn Clustering.new(policies: [Policy], take curves: List<Curve>) -> Clustering {
   require curves.size == policies.size
 
   shapes = curves.map(payouts => shape_of(payouts))
@@ -31,18 +33,18 @@ pub fn Clustering.new(policies: [Policy], curves: [Curve]) -> Clustering {
     clusters.push(cluster_of(members, shapes, curves))
   }
 
-  Clustering { shapes, clusters }
+  Clustering { curves, shapes, clusters }
 }
 
 // Carries on splitting, and returns `count` clusters, or fewer if each already holds policies that
 // pay alike. Products are never mixed, so there's a cluster for each even if `count` is lower.
-pub fn Clustering.grow_to(edit self, count: Int, curves: [Curve]) -> List<Members> {
+pub fn Clustering.grow_to(edit self, count: Int) -> List<Members> {
   while @clusters.size < count {
     next = @clusters.find_max_by(cluster => cluster.urgency) else break
     if @clusters[next].urgency == 0.0 { break }
     if split(@clusters[next].members, @shapes) is some((first, second)) {
-      @clusters[next] = cluster_of(first, @shapes, curves)
-      @clusters.push(cluster_of(second, @shapes, curves))
+      @clusters[next] = cluster_of(first, @shapes, @curves)
+      @clusters.push(cluster_of(second, @shapes, @curves))
     } else {
       @clusters[next].urgency = 0.0
     }

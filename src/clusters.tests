@@ -2,7 +2,7 @@ import ./helpers { portfolio_of }
 import ./policy { Product }
 
 fn by_shape(policies: [Policy], curves: [Curve], count: Int) -> List<Members> {
-  Clustering.new(policies, curves).grow_to(count, curves)
+  Clustering.new(policies, curves).grow_to(count)
 }
 
 fn term_clusters(curves: [Curve], count: Size) -> List<Members> {
@@ -67,6 +67,6 @@ test "growing a cluster at a time gives the same as asking for them all at once"
   curves: List<Curve> = drawn.map(policy => [F64(policy.1), F64(policy.2)])
   var clustering = Clustering.new(policies, curves)
   for count in 0..12 {
-    expect clustering.grow_to(count, curves) == by_shape(policies, curves, count)
+    expect clustering.grow_to(count) == by_shape(policies, curves, count)
   }
 }

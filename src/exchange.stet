@@ -14,15 +14,11 @@ type Fit {
   span: Size,       // the years that a curve has for each forecast
 }
 
-// Returns each policy's stand-in. `curves` is by policy, and `clusters` has each policy once.
-pub fn stand_in_of_each(clusters: [Members], curves: [Curve], span: Size) -> List<Size> {
-  for_each_grouping([copy clusters], curves, span)[0]
-}
-
-// Does the same for several ways to cluster the policies. It saves time if they share clusters.
-pub fn for_each_grouping(
+// Returns a proposal for each grouping, which is one way to put every policy in a cluster. A
+// proposal has each policy's stand-in. It saves time if the groupings share clusters.
+pub fn proposals_for(
   groupings: [List<Members>],
-  curves: [Curve],
+  curves: [Curve],  // by policy
   span: Size,
 ) -> List<List<Size>> {
   if curves.is_empty() { return groupings.map(_ => []) }

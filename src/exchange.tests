@@ -8,7 +8,7 @@ fn curves_of(projections: [Projection]) -> List<Curve> {
 }
 
 fn exchanged_in(clusters: [Members], projections: [Projection]) -> List<Size> {
-  stand_in_of_each(clusters, curves_of(projections), curve.span_of(projections))
+  proposals_for([copy clusters], curves_of(projections), curve.span_of(projections))[0]
 }
 
 test "a typical policy is exchanged for one that makes up for another cluster's error" {
@@ -16,7 +16,7 @@ test "a typical policy is exchanged for one that makes up for another cluster's 
   curves = curves_of([projection_of([[10], [20], [30], [85], [100], [145]])])
   clusters: List<Members> = [[0, 1, 2], [3, 4, 5]]
   expect clusters.map(members => most_typical(members, curves)) == [1, 4]
-  expect stand_in_of_each(clusters, curves, 1) == [2, 2, 2, 4, 4, 4]
+  expect proposals_for([clusters], curves, 1) == [[2, 2, 2, 4, 4, 4]]
 }
 
 test "it's the worst forecast that counts" {
@@ -36,7 +36,7 @@ test "a gap counts in whichever year it falls" {
 }
 
 test "there may be no policies, or no payouts" {
-  expect stand_in_of_each([], [], 1) == []
+  expect proposals_for([[]], [], 1) == [[]]
   expect exchanged_in([[0, 1]], [projection_of([[], []])]) == [0, 0]
 }
 

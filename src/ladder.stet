@@ -3,11 +3,9 @@
 // error. More stand-ins often fit worse, so many sizes have no rung. A rung is only looked for when
 // it's asked for, and doesn't depend on who asks or why.
 import ./accuracy { best_alone, worst_error }
-import ./clusters { Clustering }
-import ./curve { Curve }
-import ./exchange
 import ./forecast { Projection }
 import ./policy { Policy, Product }
+import ./proposer { Proposer }
 import ./selection { Selection }
 
 // Every size up to this is tried. After that, each is larger by about one part in this many, so
@@ -23,10 +21,8 @@ pub type Ladder {
   positions: List<Size>,  // of the product's policies in the whole portfolio
   policies: List<Policy>,
   fitting: List<Projection>,
-  by_age: List<Size>,  // each policy's old stand-in
-  curves: List<Curve>,
-  span: Size,
-  clustering: Clustering,
+  by_age: Selection,
+  proposer: Proposer,
   tried: Int,  // the largest size so far
 }
 
@@ -44,19 +40,20 @@ pub fn Ladder.new(
     Projection { forecast: each.forecast, payouts: positions.map(at => each.payouts[at]) }
   })
 
-  span = curve.span_of(fitting)
-  curves = List.filled_by(policies.size, policy => curve.of_policy(fitting, policy, span))
+  // An old stand-in has the same product, so it's among `positions`. Those are in order, so a
+  // binary search turns its position in the whole portfolio into its position here.
+  old_stand_in_of: List<Size> =
+    positions.map(at => positions.partition_point(own => own < by_age.stand_in_of[at]))
   alone = List.filled(policies.size, best_alone(fitting, policies.size))
   Ladder {
     product,
     rungs: [rung_of(policies, fitting, alone)],
-    by_age: positions.map(at => positions.partition_point(own => own < by_age.stand_in_of[at])),
-    clustering: Clustering.new(policies, curves),
+    by_age: Selection.checked(policies, old_stand_in_of)
+      else panic("one product's part of a sound selection is sound"),
+    proposer: Proposer.new(policies, fitting),
     positions,
     policies,
     fitting,
-    curves,
-    span,
     tried: 1,
   }
 }
@@ -76,11 +73,10 @@ pub fn Ladder.reaches(edit self, level: Size) -> Bool {
 
 fn Ladder.try_next_size(edit self) -> Rung {
   @tried += 1 + @tried / fineness
-  clusters = @clustering.grow_to(@tried, @curves)
-  var proposals: List<List<Size>> = [exchange.stand_in_of_each(clusters, @curves, @span)]
+  var proposals = @proposer.propose([@tried])
 
   // Now and then the age bands do better than clusters.
-  if @tried == Set.of(@by_age).size { proposals.push(@by_age) }
+  if @tried == @by_age.stand_ins.size { proposals.push(@by_age.stand_in_of) }
 
   // Floats can't tell all payouts apart, but a policy that stands for itself is always exact.
   if @tried >= @policies.size {
