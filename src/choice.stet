@@ -1,9 +1,9 @@
-// Makes the new selection, and decides between it and the old one.
+// Asks one of the two searches for the new selection, and decides between it and the old one.
 import ./accuracy { true_error, true_worst, worst_error }
+import ./best_fit
 import ./fewest
 import ./forecast { Projection }
 import ./policy { Policy }
-import ./proposer { Proposer }
 import ./selection { Selection }
 import ./tolerance { Tolerances }
 
@@ -47,7 +47,7 @@ pub fn choose(policies: [Policy], by_age: Selection, fitting: [Projection], goal
   }
 
   by_shape = match goal {
-    :best_fit(count) => select_by_shape(policies, fitting, count)
+    :best_fit(count) => best_fit.select(policies, fitting, count)
     :within(tolerances, ceiling) =>
       fewest.select(policies, by_age, fitting, tolerances, ceiling else policies.size)
   }
@@ -65,37 +65,4 @@ pub fn choose(policies: [Policy], by_age: Selection, fitting: [Projection], goal
   }
 
   choice
-}
-
-// More stand-ins often fit worse, so each smaller size is tried too, up to this one.
-const every_size_up_to = 64
-
-fn select_by_shape(policies: [Policy], fitting: [Projection], count: Int) -> Selection {
-  claim result.products == policies.map(policy => policy.product)
-
-  var sizes = List<Int>(), proposer = Proposer.new(policies, fitting)
-  for size in 1..=min(count - 1, every_size_up_to) { sizes.push(size) }
-  sizes.push(count)
-
-  found = proposer.propose(sizes).map(stand_in_of => {
-    Selection.checked(policies, stand_in_of)
-      else panic("a stand-in is one of its own cluster, which has one product")
-  })
-
-  best_of(found, fitting)
-}
-
-fn best_of(found: [Selection], fitting: [Projection]) -> Selection {
-  // No other fits better, and none that fits as well has fewer stand-ins.
-  claim found.has(result)
-  claim every other in found {
-    error = true_worst(fitting, result.stand_ins)
-    error <= true_worst(fitting, other.stand_ins)
-      and if error == true_worst(fitting, other.stand_ins) {
-        result.stand_ins.size <= other.stand_ins.size
-      }
-  }
-
-  found.min_by(each => (worst_error(each, fitting), each.stand_ins.size))
-    else panic("the allowed size is always tried")
 }

@@ -1,4 +1,5 @@
-// Picks a rung of each product's ladder, so as to meet the tolerances with few stand-ins.
+// The search for --within: it picks a rung of each product's ladder, so as to meet the tolerances
+// with few stand-ins.
 import ./accuracy { worst_error }
 import ./forecast { Projection }
 import ./ladder { Ladder }

@@ -9,7 +9,8 @@ import ./proposer { Proposer }
 import ./selection { Selection }
 
 // Every size up to this is tried. After that, each is larger by about one part in this many, so
-// that thousands of stand-ins only take hundreds of tries.
+// that thousands of stand-ins only take hundreds of tries. It's only for --within, and can change
+// without `every_size_up_to` in best_fit.stet, which happens to be 64 too.
 const fineness = 64
 
 // `error` is the worst on the fitting forecasts.
