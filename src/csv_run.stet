@@ -23,7 +23,8 @@ pub fn run(options: Options) -> Output {
 
   // The CSV is of all the policies that were read or made up.
   claim before export.as_csv(policies, _) {
-    portfolio.parse returned policies or legacy.made_up_portfolio returned policies
+    legacy.made_up_portfolio returned policies
+      or any portfolio.parse returned parsed { parsed.policies == policies }
   }
 
   // It's of the selection that was kept, and of the policies that it was chosen from. So its

@@ -47,15 +47,7 @@ pub fn Decision.is_over(self) -> Bool {
 // Returns the file's policies, and any warnings about it.
 fn read_portfolio(file: cli.File) -> (List<Policy>, List<Text>) {
   text = io.read_text(file.path()) catch e { fail BadInput { message: "{e.unquoted()}" } }
-  {
-    warnings: List<Text> = if portfolio.has_weight_column(text) {
-      ["the weight column is ignored, so each row counts as one policy"]
-    } else {
-      []
-    }
-
-    (portfolio.parse(text), warnings)
-  } catch e {
-    fail BadInput { message: "{file}: {e}" }
-  }
+  parsed = portfolio.parse(text) catch e { fail BadInput { message: "{file}: {e}" } }
+  if not parsed.has_weight_column { return (parsed.policies, []) }
+  (parsed.policies, ["the weight column is ignored, so each row counts as one policy"])
 }

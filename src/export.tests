@@ -66,7 +66,7 @@ test "read back, the rows are the stand-ins, and the weights add up" (
   }
 
   text = as_csv(policies, selection_of(policies, stand_in_of))
-  expect portfolio.parse(text) == stand_ins
+  expect portfolio.parse(text).policies == stand_ins
 
   rows = csv.rows(text, ',')
   expect rows.size == 1 + stand_ins.size

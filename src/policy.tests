@@ -59,7 +59,7 @@ test "a file's ids are refused exactly when they look the same, in the report or
             or "{first.in_csv}{second.in_csv}" == other.in_csv {
           expect portfolio.parse(file) fails :repeated_id(_, _)
         } else {
-          expect portfolio.parse(file).size == 2
+          expect portfolio.parse(file).policies.size == 2
         }
       }
     }

@@ -16,10 +16,23 @@ Problem is Shown {
   }
 }
 
-pub fn parse(text: Str) -> List<Policy> {
-  claim if succeeds { result.size > 0 and has_distinct_ids(result) }
+pub data Portfolio {
+  policies: List<Policy>,
+  has_weight_column: Bool,  // A CSV of stand-ins has one. It's ignored, like any spare column.
+}
 
-  tidied = tidy(text)
+pub fn parse(text: Str) -> Portfolio {
+  claim if succeeds {
+    result.policies.size > 0 and has_distinct_ids(result.policies)
+  }
+
+  // The line feed completes a last line that ends in CR.
+  repaired = csv.repair("{text}\n", ',', csv.Leniency { trim_around_quotes: true })
+
+  // This has to come before tidying, which could trim away the line break that it looks for.
+  refuse_hidden_rows(repaired)
+
+  tidied = tidy(repaired)
   var rows = csv.named_reader(tidied, ','), policies = List<Policy>(), taken = TakenIds.new()
   while rows.next() {
     invariant has_distinct_ids(policies) and every policy in policies { taken.has(policy.id) }
@@ -30,7 +43,10 @@ pub fn parse(text: Str) -> List<Policy> {
   }
 
   if policies.is_empty() { fail Problem.empty }
-  policies
+  Portfolio {
+    policies,
+    has_weight_column: rows.names.any(name => name.equals_no_case_ascii("weight")),
+  }
 }
 
 fn decode_row(rows: csv.Reader) -> Policy {
@@ -51,23 +67,12 @@ fn decode_row(rows: csv.Reader) -> Policy {
   }
 }
 
-// A CSV of stand-ins has one, and `parse` ignores it like any other spare column.
-pub fn has_weight_column(text: Str) -> Bool {
-  tidied = tidy(text)
-  csv.named_reader(tidied, ',').names.any(name => name.equals_no_case_ascii("weight"))
-}
-
 // Writes the file again without its blank rows or the spaces around its cells, which a reader with
 // column names would refuse. No row moves to another line, so that a message names the right one.
 fn tidy(text: Str) -> Text {
-  // The line feed completes a last line that ends in CR.
-  repaired = csv.repair("{text}\n", ',', csv.Leniency { trim_around_quotes: true })
-  var rows = csv.reader(repaired, ','), tidied = "", line = 1
+  var rows = csv.reader(text, ','), tidied = "", line = 1
   while rows.next() {
     if rows.row.all(cell => cell.is_blank()) { continue }
-
-    // This has to come before trimming, which could remove the line break.
-    if rows.row.any(cell => seems_to_hold_a_row(cell)) { fail Problem.hidden_row(rows.line) }
 
     var cells: List<Text> = rows.row.map(cell => copy unicode.trim(cell))
     if tidied.is_empty() { unname_repeated_spares(edit cells) }
@@ -80,17 +85,6 @@ fn tidy(text: Str) -> Text {
   tidied
 }
 
-const cell_ends = ascii_set(",\n\r")
-
-// Ditto marks in two rows read as the quotes around one cell, which swallows a row's worth of
-// cells.
-fn seems_to_hold_a_row(cell: Str) -> Bool {
-  if not (cell.has('\n') or cell.has('\r')) or cell.count(",") < 5 { return false }
-
-  pieces = cell.split_in(cell_ends)
-  pieces[1..pieces.size - 1].any(piece => Product.from_name(unicode.trim(piece)) is not none)
-}
-
 // The reader refuses a name that's repeated, unless it's empty. That's only right for the columns
 // that we read, where it couldn't tell which was meant.
 fn unname_repeated_spares(edit header: [Text]) {
@@ -99,4 +93,22 @@ fn unname_repeated_spares(edit header: [Text]) {
   for edit name in header {
     if not seen.add(name) and not needed.has(name) { name = "" }
   }
+}
+
+// Ditto marks in two rows read as the quotes around one cell, which swallows a row's worth of
+// cells.
+fn refuse_hidden_rows(text: Str) {
+  var rows = csv.reader(text, ',')
+  while rows.next() {
+    if rows.row.any(cell => seems_to_hold_a_row(cell)) { fail Problem.hidden_row(rows.line) }
+  }
+}
+
+const cell_ends = ascii_set(",\n\r")
+
+fn seems_to_hold_a_row(cell: Str) -> Bool {
+  if not (cell.has('\n') or cell.has('\r')) or cell.count(",") < 5 { return false }
+
+  pieces = cell.split_in(cell_ends)
+  pieces[1..pieces.size - 1].any(piece => Product.from_name(unicode.trim(piece)) is not none)
 }

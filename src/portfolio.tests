@@ -4,13 +4,14 @@ const header = "id,product,age,smoker,amount,term\n"
 
 test "columns are found by name, and spare columns, spaces and blank rows are ignored" {
   text = "term,id,agent,product,age,smoker,amount\r\n20, A 1 ,Bo,annuity,61,yes,5000\r\n,,,,,,\r\n"
-  expect parse(text)
+  expect parse(text).policies
     == [Policy { id: "A 1", product: :annuity, age: 61, smoker: true, amount: 5000, term: 20 }]
 }
 
 test "a blank row doesn't end the portfolio" {
   blank = each("", ",,,,,", " , ,,,, ", "  ", "\t\r", ",,", ",,,,,,,", `""," ","","","",""`)
-  policies = parse("{header}{blank}\na,term,40,no,1000,10\n{blank}\nb,annuity,70,no,50,1\n")
+  policies =
+    parse("{header}{blank}\na,term,40,no,1000,10\n{blank}\nb,annuity,70,no,50,1\n").policies
   expect policies.map(policy => policy.id) == ["a", "b"]
 }
 
@@ -26,16 +27,16 @@ test "a blank row is ignored before the header too, and with or without quotes" 
     `"","","","","",""` + "\n{header}{row_of_a}",
     "{header}{row_of_a}\"\"\n",
   )
-  expect parse(text) == only_a()
+  expect parse(text).policies == only_a()
 }
 
 test "spaces are ignored around quotes too, and so are no-break ones" {
   row = each(`"a" , "term",40,no,1000,10`, "a\u{a0},term,40,no,1000\u{a0},10")
-  expect parse("{header}{row}\n") == only_a()
+  expect parse("{header}{row}\n").policies == only_a()
 }
 
 test "spare columns may share a name" {
-  expect parse("note,note,{header}x,y,{row_of_a}") == only_a()
+  expect parse("note,note,{header}x,y,{row_of_a}").policies == only_a()
 }
 
 test "a column that's read can't be there twice" {
@@ -50,7 +51,7 @@ test "a message names the right line after cells that span lines" {
 
 test "a blank line counts as a line, and is kept if it's inside a cell" {
   expect parse("{header} \nb,motor,40,no,1000,10") fails csv.RecordError { line: 3, .. }
-  expect parse("{header}\"a\n ,\nb\",term,40,no,1000,10\n \n")[0].id == "a\n ,\nb"
+  expect parse("{header}\"a\n ,\nb\",term,40,no,1000,10\n \n").policies[0].id == "a\n ,\nb"
 }
 
 test "a row that's too short or too long isn't taken for a blank one" {
@@ -68,7 +69,11 @@ test "every policy is read as it was written, once and in order" (drawn: List<(P
     written.push(policy)
   }
 
-  if written.is_empty() { expect parse(text) fails :empty } else { expect parse(text) == written }
+  if written.is_empty() {
+    expect parse(text) fails :empty
+  } else {
+    expect parse(text).policies == written
+  }
 }
 
 fn one_of(edit rng: random.Rng, choices: [Str]) -> Text { choices[rng.below(choices.size)] }
@@ -138,7 +143,7 @@ test "however a file is laid out, it holds the same policies" (
   }
 
   var rng = random.new(seed)
-  expect parse(any_file_of(edit rng, rows)) == policies
+  expect parse(any_file_of(edit rng, rows)).policies == policies
 }
 
 test "a row that isn't a policy is refused, by its line" {
@@ -177,12 +182,12 @@ test "a portfolio needs a policy" { expect parse(each("", header)) fails :empty 
 
 test "a weight column is noticed by its name in the header, however that's written" {
   name = each("weight", "WEIGHT", "Weight", " weight\u{a0}", `"wEight"`)
-  expect has_weight_column("{each("", "\u{feff}", ",,\n")}{name},{header}3,{row_of_a}")
+  expect parse("{each("", "\u{feff}", ",,\n")}{name},{header}3,{row_of_a}").has_weight_column
 }
 
 test "no other column, and no cell, is taken for a weight column" {
   name = each("weights", "body weight", "")
-  expect not has_weight_column("{name},{header}weight,{row_of_a}")
+  expect not parse("{name},{header}weight,{row_of_a}").has_weight_column
 }
 
 // Types the rows as a person might, with a ditto mark in place of some cells of one column.
@@ -212,7 +217,7 @@ test "wherever a file has ditto marks, it's refused or no policy is lost" (
       text.add(cells.join("{space},{space}") + line_ending)
     }
 
-    policies = parse(text) catch _ { continue }
+    policies = parse(text).policies catch _ { continue }
     expect policies.size == drawn.size
   }
 }
@@ -233,7 +238,7 @@ test "it takes a line break, five commas and a product's name alone between them
     ",,,,,Term\n",
     "term,,,,,\nterm",
   )
-  expect parse("note,{header}\"{cell}\",{row_of_a}") == only_a()
+  expect parse("note,{header}\"{cell}\",{row_of_a}").policies == only_a()
 }
 
 const smokes: [Str] = ["yes", "y", "true", "t", "on", "1"]
@@ -244,7 +249,7 @@ test "any smoker cell is read as it's spelled, or is told to be yes or no" (draw
     var text = copy header
     csv.add_exact_row(edit text, ["a", "term", "40", cell, "1000", "10"], ',')
     word = unicode.trim(cell).lower_ascii()
-    policies = parse(text) catch e {
+    policies = parse(text).policies catch e {
       expect not smokes.has(word) and not does_not_smoke.has(word)
       expect "{e}".ends_with("must be yes or no, on line 2") != seems_to_hold_a_row(cell)
       continue

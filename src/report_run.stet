@@ -24,7 +24,8 @@ pub fn run(options: Options) -> Output {
 
   // The report is of all the policies that were read or made up, and --members is of the same.
   claim before report.summary(policies, _, _, _, _) {
-    portfolio.parse returned policies or legacy.made_up_portfolio returned policies
+    legacy.made_up_portfolio returned policies
+      or any portfolio.parse returned parsed { parsed.policies == policies }
   }
 
   claim before report.member_table(policies, decided) { report.summary(policies, decided) called }
