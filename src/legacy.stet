@@ -2,7 +2,8 @@
 import glue
 import tasks
 import ./forecast { Basis, Forecast, Payouts, Projection, Purpose, is_full_set, years }
-import ./policy { Policy, TakenIds, has_distinct_ids }
+import ./ids { TakenIds }
+import ./policy { Policy, has_distinct_ids }
 import ./selection { Selection }
 
 // The calls have no `within`, since the command has nothing else to do while Python works.

@@ -1,7 +1,8 @@
 // Reads a portfolio from CSV.
 import csv
 import unicode
-import ./policy { Id, Policy, Product, TakenIds, has_distinct_ids }
+import ./ids { Id, TakenIds }
+import ./policy { Policy, Product, has_distinct_ids }
 
 pub type Problem = empty | repeated_id(id: Id, line: Size) | hidden_row(line: Size)
 
