@@ -39,10 +39,10 @@ pub fn run(options: Options) -> Output {
   }
 
   // The errors given with it are of its own selection and policies, on all the fitting forecasts.
-  claim before report.product_errors(selection, fitting, _) {
-    is_full_set(fitting, :fitting) and any export.as_csv(policies, exported) returned _ {
-      exported == selection and legacy.project_all(policies, :fitting) returned fitting
-    }
+  claim before report.product_errors(policies, selection, fitting, _) {
+    export.as_csv(policies, selection) returned _
+      and legacy.project_all(policies, :fitting) returned fitting
+      and is_full_set(fitting, :fitting)
   }
 
   // Those errors are the last of the warnings.
@@ -68,8 +68,12 @@ pub fn run(options: Options) -> Output {
   decision = decide(options)
   Output {
     text: kept_as_csv(decision.policies, decision.choice, options.stand_ins),
-    warnings: decision.warnings
-      + report.product_errors(decision.choice.kept(), decision.fitting, decision.tolerances),
+    warnings: decision.warnings + report.product_errors(
+      decision.policies,
+      decision.choice.kept(),
+      decision.fitting,
+      decision.tolerances,
+    ),
     is_over: decision.is_over(),
   }
 }

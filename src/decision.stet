@@ -5,7 +5,7 @@ import ./choice { Choice, Goal }
 import ./forecast { Projection }
 import ./legacy
 import ./options { BadInput, Options }
-import ./policy { Policy, Product }
+import ./policy { Policy, products_in }
 import ./portfolio
 import ./tolerance { Tolerances }
 
@@ -24,7 +24,7 @@ pub fn decide(options: Options) -> Decision {
     (legacy.made_up_portfolio(options.policies else 2000, options.seed else 1), [])
   }
 
-  products = Product.all.filter(product => policies.any(policy => policy.product == product))
+  products = products_in(policies)
   tolerances = options.tolerances(products)
   options.check_stand_ins(products)
 

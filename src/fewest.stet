@@ -3,7 +3,7 @@
 import ./accuracy { worst_error }
 import ./forecast { Projection }
 import ./ladder { Ladder }
-import ./policy { Policy, Product }
+import ./policy { Policy, products_in }
 import ./selection { Selection }
 import ./tolerance { Tolerances, in_billionths }
 
@@ -20,9 +20,7 @@ pub fn select(
 ) -> Selection {
   claim result.products == policies.map(policy => policy.product)
 
-  var ladders = Product.all
-    .filter(product => by_age.products.has(product))
-    .map(product => Ladder.new(policies, by_age, fitting, product))
+  var ladders = products_in(policies).map(product => Ladder.new(policies, by_age, fitting, product))
   start = meet_tolerances(edit ladders, tolerances, ceiling)
   if tolerances.are_met(by_age, fitting) { return selection_for(start, ladders, policies) }
 

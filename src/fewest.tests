@@ -1,5 +1,6 @@
 import ./by_product
 import ./helpers { portfolio_of, projection_of, selection_of }
+import ./policy { Product }
 import ./tolerance { Tolerance }
 
 // Few different payouts, so that there are ties, and policies that pay alike or nothing.

@@ -26,6 +26,11 @@ pub data Policy {
 
 Policy is csv.Csv
 
+// The products that a portfolio has, in the order that `Product` lists them.
+pub fn products_in(policies: [Policy]) -> List<Product> {
+  Product.all.filter(product => policies.any(policy => policy.product == product))
+}
+
 // If two policies' ids looked the same, one would seem to be represented twice, and a stand-in with
 // that id could be either of them.
 pub spec fn has_distinct_ids(policies: [Policy]) -> Bool {

@@ -4,7 +4,7 @@ import ./accuracy { error, true_error, whole, worst_error }
 import ./by_product
 import ./choice { Choice }
 import ./forecast { Projection }
-import ./policy { Policy, Product }
+import ./policy { Policy, Product, products_in }
 import ./selection { Selection }
 import ./tolerance { Tolerance, Tolerances, in_billionths }
 import ./total { Total }
@@ -35,7 +35,7 @@ pub fn summary(
     verdict,
   ]
   if tolerances is some(agreed) {
-    sections.push(tolerance_table(choice.kept(), agreed, fitting, held_out))
+    sections.push(tolerance_table(policies, choice.kept(), agreed, fitting, held_out))
     sections.push(
       tolerance_line("fitting", choice.kept(), agreed, fitting)
         + tolerance_line("held-out", choice.kept(), agreed, held_out)
@@ -100,8 +100,7 @@ fn error_table(title: Str, choice: Choice, projections: [Projection]) -> Text {
 
 fn product_table(policies: [Policy], choice: Choice, held_out: [Projection]) -> Text {
   var rows: List<List<Text>> = [["product", "old error", "new error", "old total", "new total"]]
-  for product in Product.all {
-    if not policies.any(policy => policy.product == product) { continue }
+  for product in products_in(policies) {
     by_age = by_product.worst(choice.by_age, held_out, product)
     by_shape = by_product.worst(choice.by_shape, held_out, product)
     rows.push([
@@ -118,14 +117,14 @@ fn product_table(policies: [Policy], choice: Choice, held_out: [Projection]) -> 
 }
 
 fn tolerance_table(
+  policies: [Policy],
   kept: Selection,
   tolerances: Tolerances,
   fitting: [Projection],
   held_out: [Projection],
 ) -> Text {
   var rows: List<List<Text>> = [["product", "stand-ins", "tolerance", "fitting", "held-out"]]
-  for product in Product.all {
-    if not kept.products.has(product) { continue }
+  for product in products_in(policies) {
     rows.push([
       product.name,
       kept.stand_ins.count(each => kept.products[each.policy] == product).with_commas(),
@@ -152,6 +151,7 @@ fn tolerance_line(
 
 // What's said beside a CSV, which has no room for errors.
 pub fn product_errors(
+  policies: [Policy],
   kept: Selection,
   fitting: [Projection],
   tolerances: Tolerances?,
@@ -169,7 +169,7 @@ pub fn product_errors(
       }
   }
 
-  Product.all.filter(product => kept.products.has(product)).map(product => {
+  products_in(policies).map(product => {
     error = by_product.worst(kept, fitting, product).error
     error_line(product, error, tolerances?.of(product))
   })
