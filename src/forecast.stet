@@ -5,7 +5,10 @@
 pub const years = 120
 
 // A selection is chosen on the fitting forecasts, and only judged on the held-out ones.
-pub type Purpose = fitting | held_out
+pub table Purpose | label: Str {
+  fitting         | "fitting"
+  held_out        | "held-out"
+}
 
 pub table Forecast | purpose: Purpose | mortality: F64 | improvement: F64 | shock: F64 | lapse: F64
     | inflation: F64 {

@@ -3,10 +3,10 @@ import unicode
 import ./accuracy { error, true_error, whole, worst_error }
 import ./by_product
 import ./choice { Choice }
-import ./forecast { Projection }
+import ./forecast { Projection, Purpose }
 import ./policy { Policy, Product, products_in }
 import ./selection { Selection }
-import ./tolerance { Tolerance, Tolerances, in_billionths }
+import ./tolerance { Tolerances }
 import ./total { Total }
 
 pub fn summary(
@@ -37,8 +37,8 @@ pub fn summary(
   if tolerances is some(agreed) {
     sections.push(tolerance_table(policies, choice.kept(), agreed, fitting, held_out))
     sections.push(
-      tolerance_line("fitting", choice.kept(), agreed, fitting)
-        + tolerance_line("held-out", choice.kept(), agreed, held_out)
+      tolerance_line(:fitting, choice.kept(), agreed, fitting)
+        + tolerance_line(:held_out, choice.kept(), agreed, held_out)
     )
   }
 
@@ -139,14 +139,17 @@ fn tolerance_table(
 }
 
 fn tolerance_line(
-  purpose: Str,
+  purpose: Purpose,
   kept: Selection,
   tolerances: Tolerances,
   projections: [Projection],
 ) -> Text {
   over = Product.all.filter(product => tolerances.is_over(kept, projections, product))
-  if over.is_empty() { return "Within tolerance on the {purpose} forecasts.\n" }
-  "Over tolerance on the {purpose} forecasts: {over.map(product => product.name).join(", ")}.\n"
+  if over.is_empty() {
+    return "Within tolerance on the {purpose.label} forecasts.\n"
+  }
+
+  "Over tolerance on the {purpose.label} forecasts: {over.map(product => product.name).join(", ")}.\n"
 }
 
 // What's said beside a CSV, which has no room for errors.
@@ -171,14 +174,14 @@ pub fn product_errors(
 
   products_in(policies).map(product => {
     error = by_product.worst(kept, fitting, product).error
-    error_line(product, error, tolerances?.of(product))
+    error_line(product, error, tolerances)
   })
 }
 
-fn error_line(product: Product, billionths: i128, tolerance: Tolerance?) -> Text {
+fn error_line(product: Product, billionths: i128, tolerances: Tolerances?) -> Text {
   line = "{product.name} is out by up to {percent(billionths)} on the fitting forecasts"
-  if tolerance is some(allowed) and billionths > in_billionths(allowed) {
-    "{line}, over its tolerance of {as_percent(allowed)}"
+  if tolerances is some(agreed) and not agreed.allows(product, billionths) {
+    "{line}, over its tolerance of {as_percent(agreed.of(product))}"
   } else {
     line
   }
@@ -211,9 +214,9 @@ fn as_percent(hundredths: i128) -> Text {
 }
 
 test error_line {
-  :term, 47_100_001, none   => "term is out by up to 4.72% on the fitting forecasts"
-  :term, 50_000_000, 500    => "term is out by up to 5.00% on the fitting forecasts"
-  :annuity, 50_000_001, 500 =>
+  :term, 47_100_001, none                                   => "term is out by up to 4.72% on the fitting forecasts"
+  :term, 50_000_000, Tolerances { by_product: [500; 3] }    => "term is out by up to 5.00% on the fitting forecasts"
+  :annuity, 50_000_001, Tolerances { by_product: [500; 3] } =>
     "annuity is out by up to 5.01% on the fitting forecasts, over its tolerance of 5.00%"
 }
 

@@ -15,6 +15,10 @@ pub fn Tolerances.of(self, product: Product) -> Tolerance { @by_product[Int(prod
 // A tolerance in the same unit as an error.
 pub fn in_billionths(tolerance: Tolerance) -> i128 { i128(tolerance) * whole / 10_000 }
 
+pub fn Tolerances.allows(self, product: Product, billionths: i128) -> Bool {
+  billionths <= in_billionths(@of(product))
+}
+
 // Whether a product's own error is above its tolerance in any of these forecasts.
 pub fn Tolerances.is_over(
   self,
@@ -31,7 +35,7 @@ pub fn Tolerances.is_over(
     true_error(part_of(projection, products, product).payouts, own) > @of(product) * 100_000
   }
 
-  by_product.worst(selection, projections, product).error > in_billionths(@of(product))
+  not @allows(product, by_product.worst(selection, projections, product).error)
 }
 
 pub fn Tolerances.are_met(self, selection: Selection, projections: [Projection]) -> Bool {
