@@ -9,7 +9,6 @@ import ./options { BadInput, Count, Options }
 import ./output { Output }
 import ./policy { Policy }
 import ./portfolio
-import ./report
 import ./tolerance
 
 pub fn run(options: Options) -> Output {
@@ -39,7 +38,7 @@ pub fn run(options: Options) -> Output {
   }
 
   // The errors given with it are of its own selection and policies, on all the fitting forecasts.
-  claim before report.product_errors(policies, selection, fitting, _) {
+  claim before export.product_errors(policies, selection, fitting, _) {
     export.as_csv(policies, selection) returned _
       and legacy.project_all(policies, :fitting) returned fitting
       and is_full_set(fitting, :fitting)
@@ -47,7 +46,7 @@ pub fn run(options: Options) -> Output {
 
   // Those errors are the last of the warnings.
   claim if succeeds {
-    any report.product_errors returned lines { result.warnings.last_items(lines.size) == lines }
+    any export.product_errors returned lines { result.warnings.last_items(lines.size) == lines }
   }
 
   // The run is over exactly when the kept selection is over a tolerance of --within, on the fitting
@@ -68,7 +67,7 @@ pub fn run(options: Options) -> Output {
   decision = decide(options)
   Output {
     text: kept_as_csv(decision.policies, decision.choice, options.stand_ins),
-    warnings: decision.warnings + report.product_errors(
+    warnings: decision.warnings + export.product_errors(
       decision.policies,
       decision.choice.kept(),
       decision.fitting,

@@ -42,7 +42,7 @@ claim never uses legacy.Legacy except [
 claim never uses report.summary except [report_run.run]
 claim never uses report.member_table except [report_run.run]
 claim never uses export.as_csv except [csv_run.run]
-claim never uses report.product_errors except [csv_run.run]
+claim never uses export.product_errors except [csv_run.run]
 
 fn run(options: Options) -> Output {
   // The output is the one that was asked for, unchanged.

@@ -1,13 +1,13 @@
-// Lays out what the command prints.
+// Lays out the report.
 import unicode
-import ./accuracy { error, true_error, whole, worst_error }
+import ./accuracy { error, worst_error }
 import ./by_product
 import ./choice { Choice }
 import ./forecast { Projection, Purpose }
+import ./percent { as_percent, percent, signed_percent }
 import ./policy { Policy, Product, products_in }
 import ./selection { Selection }
 import ./tolerance { Tolerances }
-import ./total { Total }
 
 pub fn summary(
   policies: [Policy],
@@ -150,89 +150,4 @@ fn tolerance_line(
   }
 
   "Over tolerance on the {purpose.label} forecasts: {over.map(product => product.name).join(", ")}.\n"
-}
-
-// What's said beside a CSV, which has no room for errors.
-pub fn product_errors(
-  policies: [Policy],
-  kept: Selection,
-  fitting: [Projection],
-  tolerances: Tolerances?,
-) -> List<Text> {
-  // Each figure is the worst that we'd get by running that product's stand-ins, with their weights,
-  // against its policies.
-  claim before error_line(product, billionths, _) {
-    own = by_product.own_stand_ins(kept.stand_ins, kept.products, product)
-    (every projection in fitting {
-      true_error(by_product.part_of(projection, kept.products, product).payouts, own) <= billionths
-    })
-      and any projection in fitting {
-        true_error(by_product.part_of(projection, kept.products, product).payouts, own)
-          == billionths
-      }
-  }
-
-  products_in(policies).map(product => {
-    error = by_product.worst(kept, fitting, product).error
-    error_line(product, error, tolerances)
-  })
-}
-
-fn error_line(product: Product, billionths: i128, tolerances: Tolerances?) -> Text {
-  line = "{product.name} is out by up to {percent(billionths)} on the fitting forecasts"
-  if tolerances is some(agreed) and not agreed.allows(product, billionths) {
-    "{line}, over its tolerance of {as_percent(agreed.of(product))}"
-  } else {
-    line
-  }
-}
-
-// Rounds up, so that an error never looks smaller than it is, and 0.00% means an exact match.
-fn hundredths_of_percent(billionths: i128) -> i128 {
-  require billionths >= 0
-  claim (result - 1) * 100_000 < billionths <= result * 100_000
-
-  (billionths * 10_000 + whole - 1) / whole
-}
-
-// The size of a total, rounded away from zero.
-fn hundredths_off(total: Total) -> i128 {
-  claim (result - 1) * total.paid < total.excess.abs() * 10_000 <= result * total.paid
-
-  (total.excess.abs() * 10_000 + total.paid - 1) / total.paid
-}
-
-fn percent(billionths: i128) -> Text { as_percent(hundredths_of_percent(billionths)) }
-
-fn signed_percent(total: Total) -> Text {
-  sign = if total.excess > 0 { "+" } else if total.excess < 0 { "-" } else { "" }
-  "{sign}{as_percent(hundredths_off(total))}"
-}
-
-fn as_percent(hundredths: i128) -> Text {
-  "{hundredths / 100}.{Int(hundredths % 100).zero_pad(2)}%"
-}
-
-test error_line {
-  :term, 47_100_001, none                                   => "term is out by up to 4.72% on the fitting forecasts"
-  :term, 50_000_000, Tolerances { by_product: [500; 3] }    => "term is out by up to 5.00% on the fitting forecasts"
-  :annuity, 50_000_001, Tolerances { by_product: [500; 3] } =>
-    "annuity is out by up to 5.01% on the fitting forecasts, over its tolerance of 5.00%"
-}
-
-test percent {
-  0             => "0.00%"
-  1             => "0.01%"
-  70_500_000    => "7.05%"
-  70_500_001    => "7.06%"
-  2_500_000_000 => "250.00%"
-}
-
-test signed_percent {
-  Total { excess: 0, paid: 7 }                  => "0.00%"
-  Total { excess: 1, paid: 9_000_000_000_000 }  => "+0.01%"
-  Total { excess: -1, paid: 9_000_000_000_000 } => "-0.01%"
-  Total { excess: -251, paid: 1000 }            => "-25.10%"
-  Total { excess: -1, paid: 3 }                 => "-33.34%"
-  Total { excess: 25, paid: 2 }                 => "+1250.00%"
 }
