@@ -1,6 +1,6 @@
-import random
 import ./clusters { Clustering }
 import ./curve
+import ./drawn { Case, Drawn, case_of, seeded_case }
 import ./exchange
 import ./forecast { Cents, years }
 import ./helpers { portfolio_of, projection_of, selection_of }
@@ -9,14 +9,15 @@ import ./policy { Product }
 type Short = List<Cents> where it.size <= 4
 
 test "leaving out the years after a policy's last payout doesn't change the new selection" (
-  drawn: List<(Product, Short, Short)>,
+  drawn: List<Drawn<Short>>,
   count: u8,
 ) {
-  policies = portfolio_of(drawn.map(policy => policy.0))
-  rows = [drawn.map(policy => copy policy.1[..]), drawn.map(policy => copy policy.2[..])]
-  padded = rows.map(each => each.map(row => row + List.filled(years - row.size, Cents(0))))
-  expect select(policies, rows.map(each => projection_of(each)), Int(count) % 8)
-    == select(policies, padded.map(each => projection_of(each)), Int(count) % 8)
+  Case { policies, fitting, .. } = case_of(drawn, row => row)
+  padded = fitting.map(each => {
+    projection_of(each.payouts.map(row => row + List.filled(years - row.size, Cents(0))))
+  })
+
+  expect select(policies, fitting, Int(count) % 8) == select(policies, padded, Int(count) % 8)
 }
 
 test "any portfolio gets a selection that's sound and no larger than was asked" (
@@ -37,18 +38,6 @@ test "with a stand-in to spare for each policy, there's no error" (
   expect worst_error(select(policies, fitting, policies.size), fitting) == 0
 }
 
-// Policies that pay a few cents in each of three years, under two forecasts. With few cents to
-// choose from, there are many ties.
-fn drawn_portfolio(size: Size, cents: Int, seed: u64) -> (List<Policy>, List<Projection>) {
-  var rng = random.new(seed)
-  policies = portfolio_of(List.filled_by(size, _ => Product.all[rng.below(Product.all.size)]))
-  fitting = List.filled_by(2, _ => {
-    projection_of(List.filled_by(size, _ => List.filled_by(3, _ => Cents(rng.below(cents)))))
-  })
-
-  (policies, fitting)
-}
-
 type PortfolioSize = Size where 1 <= it <= 24
 type CentsDrawn = Int where 2 <= it <= 50
 
@@ -57,7 +46,7 @@ test "allowing one more stand-in never fits worse" (
   cents: CentsDrawn,
   seed: u64,
 ) {
-  (policies, fitting) = drawn_portfolio(size, cents, seed)
+  Case { policies, fitting, .. } = seeded_case(size, cents, seed)
   errors =
     List.filled_by(size + 1, more => { worst_error(select(policies, fitting, 1 + more), fitting) })
 
@@ -84,13 +73,14 @@ test "the new selection is the best of each size, or the smallest of those" (
   cents: CentsDrawn,
   seed: u64,
 ) {
-  (policies, fitting) = drawn_portfolio(size, cents, seed)
+  Case { policies, fitting, .. } = seeded_case(size, cents, seed)
   expect select(policies, fitting, allowed) == best_of_each_size(policies, fitting, allowed)
 }
 
 test "above 64, only the allowed size is tried" {
   // Size 64 beats 66 with the seed 19, and 65 would with 70.
-  (policies, fitting) = drawn_portfolio(120, 50, u64(each(List.filled_by(12, at => at) + [19, 70])))
+  Case { policies, fitting, .. } =
+    seeded_case(120, 50, u64(each(List.filled_by(12, at => at) + [19, 70])))
   allowed = each(63, 64, 65, 66, 70)
   expect select(policies, fitting, allowed) == best_of_each_size(policies, fitting, allowed)
 }

@@ -1,4 +1,5 @@
 import ./accuracy { whole }
+import ./drawn { Drawn, case_of }
 import ./forecast { Cents }
 import ./helpers { portfolio_of, projection_of, selection_of }
 
@@ -24,34 +25,16 @@ test "the error and the total may come from different forecasts" {
 }
 
 type Short = List<Cents> where it.size <= 3
-data Drawn { product: Product, follows: Bool, first: Short, second: Short }
 
-// Each policy stands for itself, or follows the last one of its product.
-fn selection_for(drawn: [Drawn]) -> Selection {
-  var stand_in_of = List<Size>()
-  for at, policy in drawn {
-    last = drawn[..at].find_last_where(earlier => earlier.product == policy.product)
-    stand_in_of.push(if policy.follows and last is some(other) { stand_in_of[other] } else { at })
-  }
-
-  selection_of(portfolio_of(drawn.map(policy => policy.product)), stand_in_of)
-}
-
-fn projections_for(drawn: [Drawn]) -> List<Projection> {
-  [
-    projection_of(drawn.map(policy => copy policy.first[..])),
-    projection_of(drawn.map(policy => copy policy.second[..])),
-  ]
-}
-
-test "a product's figures are those of a portfolio that has nothing else" (drawn: List<Drawn>) {
+test "a product's figures are those of a portfolio that has nothing else" (
+  drawn: List<Drawn<Short>>,
+) {
+  mixed = case_of(drawn, row => row)
   for product in Product.all {
-    alone = drawn.filter(policy => policy.product == product)
-    selection = selection_for(alone)
-    projections = projections_for(alone)
-    expect worst(selection_for(drawn), projections_for(drawn), product) == Worst {
-      error: worst_error(selection, projections),
-      total: furthest(projections.map(projection => total(selection, projection))),
+    alone = case_of(drawn.filter(policy => policy.product == product), row => row)
+    expect worst(mixed.by_age, mixed.fitting, product) == Worst {
+      error: worst_error(alone.by_age, alone.fitting),
+      total: furthest(alone.fitting.map(projection => total(alone.by_age, projection))),
     }
   }
 }

@@ -1,4 +1,5 @@
 import ./accuracy
+import ./drawn { Drawn, case_of }
 import ./forecast { Cents, Projection, years }
 import ./helpers { portfolio_of, projection_of, selection_of }
 
@@ -25,13 +26,13 @@ test "it's the worst forecast that counts" {
   expect exchanged_in([[0, 1, 2]], projections) == [0, 0, 0]
 }
 
-// A projection in which nothing is paid before the year `start`.
-fn deferred(rows: [List<Cents>], start: Size) -> Projection {
-  projection_of(rows.map(row => List.filled(start, Cents(0)) + row))
+// The same payouts, with nothing paid before the year `start`.
+fn deferred(projection: Projection, start: Size) -> Projection {
+  projection_of(projection.payouts.map(row => List.filled(start, Cents(0)) + row))
 }
 
 test "a gap counts in whichever year it falls" {
-  projection = deferred([[10], [20], [30], [85], [100], [145]], each(0..years))
+  projection = deferred(projection_of([[10], [20], [30], [85], [100], [145]]), each(0..years))
   expect exchanged_in([[0, 1, 2], [3, 4, 5]], [projection]) == [2, 2, 2, 4, 4, 4]
 }
 
@@ -40,9 +41,7 @@ test "there may be no policies, or no payouts" {
   expect exchanged_in([[0, 1]], [projection_of([[], []])]) == [0, 0]
 }
 
-type Group = red | green | blue
-data Drawn { group: Group, first: [Cents; 2], second: [Cents; 2] }
-type Portfolio = List<Drawn> where 1 <= it.size <= 8
+type Portfolio = List<Drawn<[Cents; 2]>> where 1 <= it.size <= 8
 type Start = Size where it <= years - 2
 
 // The search works in floats, and exact errors are rounded to a billionth.
@@ -53,13 +52,11 @@ test "by the exact measure, exchanging does no harm and leaves no exchange that 
   first_start: Start,
   second_start: Start,
 ) {
-  projections = [
-    deferred(drawn.map(policy => copy policy.first[..]), first_start),
-    deferred(drawn.map(policy => copy policy.second[..]), second_start),
-  ]
+  fitting = case_of(drawn, row => copy row[..]).fitting
+  projections = [deferred(fitting[0], first_start), deferred(fitting[1], second_start)]
   curves = curves_of(projections)
   var clusters = List<Members>()
-  for _, members in List.filled_by(drawn.size, at => Size(at)).group_by(at => drawn[at].group) {
+  for _, members in List.filled_by(drawn.size, at => Size(at)).group_by(at => drawn[at].product) {
     clusters.push(members)
   }
 

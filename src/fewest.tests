@@ -1,30 +1,15 @@
 import ./by_product
+import ./drawn { Case, Drawn, case_of }
+import ./forecast { Cents }
 import ./helpers { portfolio_of, projection_of, selection_of }
 import ./policy { Product }
 import ./tolerance { Tolerance }
 
 // Few different payouts, so that there are ties, and policies that pay alike or nothing.
 type Small = Int where 0 <= it <= 20
-data Drawn { product: Product, follows: Bool, first: [Small; 2], second: [Small; 2] }
-type Portfolio = List<Drawn> where 1 <= it.size <= 10
+type Portfolio = List<Drawn<[Small; 2]>> where 1 <= it.size <= 10
 
-data Case { policies: List<Policy>, by_age: Selection, fitting: List<Projection> }
-
-// In the old selection, each policy stands for itself, or follows the last one of its product.
-fn case_of(drawn: [Drawn]) -> Case {
-  var stand_in_of = List<Size>()
-  for at, policy in drawn {
-    last = drawn[..at].find_last_where(earlier => earlier.product == policy.product)
-    stand_in_of.push(if policy.follows and last is some(other) { stand_in_of[other] } else { at })
-  }
-
-  policies = portfolio_of(drawn.map(policy => policy.product))
-  fitting = [
-    projection_of(drawn.map(policy => [policy.first[0], policy.first[1]])),
-    projection_of(drawn.map(policy => [policy.second[0], policy.second[1]])),
-  ]
-  Case { by_age: selection_of(policies, stand_in_of), policies, fitting }
-}
+fn as_cents(row: [Small; 2]) -> List<Cents> { [row[0], row[1]] }
 
 fn Case.select(self, tolerances: Tolerances, ceiling: Int = 1000) -> Selection {
   select(@policies, @by_age, @fitting, tolerances, ceiling)
@@ -76,7 +61,7 @@ test "any tolerances are met, and no product could do with a lower rung" (
   drawn: Portfolio,
   tolerances: Tolerances,
 ) {
-  case = case_of(drawn)
+  case = case_of(drawn, as_cents)
   found = case.select(tolerances)
   expect case.is_enough(found, tolerances)
   for other in case.all_picks() {
@@ -91,7 +76,7 @@ test "unless the old selection would win, there are as few stand-ins as any rung
   drawn: Portfolio,
   tolerances: Tolerances,
 ) {
-  case = case_of(drawn)
+  case = case_of(drawn, as_cents)
   smallest = case.all_picks()
       .filter(other => case.largest_excess(other, tolerances) == 0)
       .min_by(other => other.stand_ins.size)
@@ -103,7 +88,7 @@ test "a ceiling changes nothing that fits under it, and otherwise leaves the lea
   drawn: Portfolio,
   tolerances: Tolerances,
 ) {
-  case = case_of(drawn)
+  case = case_of(drawn, as_cents)
   free = case.select(tolerances)
   picks = case.all_picks()
   for ceiling in Set.of(case.by_age.products).size..=drawn.size {
@@ -150,7 +135,7 @@ test "under a ceiling, the tolerances come before beating the old selection" {
 }
 
 test "a step that turns out to be needless is taken back, even if it went above the ceiling" {
-  case = case_of([
+  drawn: Portfolio = [
     Drawn { product: :term, follows: false, first: [0, 2], second: [3, 3] },
     Drawn { product: :endowment, follows: false, first: [0, 0], second: [0, 0] },
     Drawn { product: :annuity, follows: false, first: [0, 0], second: [0, 0] },
@@ -158,7 +143,8 @@ test "a step that turns out to be needless is taken back, even if it went above 
     Drawn { product: :annuity, follows: true, first: [0, 0], second: [1, 0] },
     Drawn { product: :endowment, follows: false, first: [0, 1], second: [0, 4] },
     Drawn { product: :term, follows: false, first: [0, 2], second: [3, 4] },
-  ])
+  ]
+  case = case_of(drawn, as_cents)
   tolerances = Tolerances { by_product: [770, 5000, 0] }
   found = case.select(tolerances)
   expect case.is_enough(found, tolerances) and found.stand_ins.size == 6

@@ -1,4 +1,5 @@
 import ./by_product
+import ./drawn { Case, Drawn, case_of }
 import ./forecast { Cents }
 import ./helpers { portfolio_of, projection_of, selection_of }
 
@@ -44,19 +45,20 @@ test "the old stand-ins are used where they beat as many clusters" {
 }
 
 type Short = List<Cents> where it.size <= 3
-type Portfolio = List<(Product, Short, Short)> where 1 <= it.size <= 12
+type Portfolio = List<Drawn<Short>> where 1 <= it.size <= 12
+
+// Unlike in a drawn selection, the stand-ins come after the policies that they represent.
+fn last_of_each_product(policies: [Policy]) -> Selection {
+  selection_of(policies, policies.map(policy => {
+    policies.find_last_where(other => other.product == policy.product)
+      else panic("it has its own product")
+  }))
+}
 
 test "each rung is larger and better, and has its error in the whole portfolio" (drawn: Portfolio) {
-  policies = portfolio_of(drawn.map(policy => policy.0))
-  fitting = [
-    projection_of(drawn.map(policy => copy policy.1[..])),
-    projection_of(drawn.map(policy => copy policy.2[..])),
-  ]
-  by_age = selection_of(policies, drawn.map(policy => {
-    drawn.find_last_where(other => other.0 == policy.0) else panic("it has its own product")
-  }))
-
-  product = drawn[drawn.size - 1].0
+  Case { policies, fitting, .. } = case_of(drawn, row => row)
+  by_age = last_of_each_product(policies)
+  product = drawn[drawn.size - 1].product
   var ladder = Ladder.new(policies, by_age, fitting, product)
   expect not ladder.reaches(drawn.size)
 
