@@ -59,14 +59,36 @@ test "a row that's too short or too long isn't taken for a blank one" {
   expect parse("{header}{row}\n") fails csv.ParseError { line: 2, kind: :wrong_cell_count }
 }
 
-test "every policy is read as it was written, once and in order" (drawn: List<(Policy, Bool)>) {
-  var text = copy header, written = List<Policy>()
-  for at, (fields, follows_blank) in drawn {
-    policy = Policy { ..fields, id: "P{at}" }
+// A header and a row for each policy.
+fn rows_of(policies: [Policy]) -> List<List<Text>> {
+  var rows: List<List<Text>> = [["id", "product", "age", "smoker", "amount", "term"]]
+  for policy in policies {
     smoker = if policy.smoker { "yes" } else { "no" }
+    rows.push([
+      policy.id,
+      policy.product.name,
+      "{policy.age}",
+      smoker,
+      "{policy.amount}",
+      "{policy.term}",
+    ])
+  }
+
+  rows
+}
+
+// Drawn ids may look the same, so this numbers them instead.
+fn renamed(policies: [Policy], prefix: Str) -> List<Policy> {
+  List.filled_by(policies.size, at => Policy { ..policies[at], id: "{prefix}{at}" })
+}
+
+test "every policy is read as it was written, once and in order" (drawn: List<(Policy, Bool)>) {
+  written = renamed(drawn.map(((policy, _)) => policy), "P")
+  rows = rows_of(written)
+  var text = copy header
+  for at, (_, follows_blank) in drawn {
     if follows_blank { text.add(",,,,,\n") }
-    text.add("P{at},{policy.product.name},{policy.age},{smoker},{policy.amount},{policy.term}\n")
-    written.push(policy)
+    text.add("{rows[1 + at].join(",")}\n")
   }
 
   if written.is_empty() {
@@ -127,23 +149,9 @@ test "however a file is laid out, it holds the same policies" (
   others: List<Policy>,
   seed: u64,
 ) {
-  var policies = [first] + others
-  var rows: List<List<Text>> = [["id", "product", "age", "smoker", "amount", "term"]]
-  for at, edit policy in policies {
-    policy.id = "P {at}"
-    smoker = if policy.smoker { "yes" } else { "no" }
-    rows.push([
-      policy.id,
-      policy.product.name,
-      "{policy.age}",
-      smoker,
-      "{policy.amount}",
-      "{policy.term}",
-    ])
-  }
-
+  policies = renamed([first] + others, "P ")
   var rng = random.new(seed)
-  expect parse(any_file_of(edit rng, rows)).policies == policies
+  expect parse(any_file_of(edit rng, rows_of(policies))).policies == policies
 }
 
 test "a row that isn't a policy is refused, by its line" {
@@ -195,12 +203,7 @@ test "wherever a file has ditto marks, it's refused or no policy is lost" (
   drawn: List<Policy>,
   seed: u64,
 ) {
-  var rng = random.new(seed)
-  var rows: List<List<Text>> = [["id", "product", "age", "smoker", "amount", "term"]]
-  for at, each in drawn {
-    rows.push(["P{at}", each.product.name, "{each.age}", "no", "{each.amount}", "{each.term}"])
-  }
-
+  var rng = random.new(seed), rows = rows_of(renamed(drawn, "P"))
   for _ in 0..rng.below(3) {
     for edit row in rows { row.push(one_of(edit rng, ["", "north"])) }
   }
