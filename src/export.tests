@@ -74,9 +74,11 @@ test "read back, the rows are the stand-ins, and the weights add up" (
     == policies.size
 }
 
+const five_percent = Tolerances { by_product: [500; 3] }
+
 test error_line {
-  :term, 47_100_001, none                                   => "term is out by up to 4.72% on the fitting forecasts"
-  :term, 50_000_000, Tolerances { by_product: [500; 3] }    => "term is out by up to 5.00% on the fitting forecasts"
-  :annuity, 50_000_001, Tolerances { by_product: [500; 3] } =>
+  :term, 47_100_001, none            => "term is out by up to 4.72% on the fitting forecasts"
+  :term, 50_000_000, five_percent    => "term is out by up to 5.00% on the fitting forecasts"
+  :annuity, 50_000_001, five_percent =>
     "annuity is out by up to 5.01% on the fitting forecasts, over its tolerance of 5.00%"
 }

@@ -149,5 +149,6 @@ fn tolerance_line(
     return "Within tolerance on the {purpose.label} forecasts.\n"
   }
 
-  "Over tolerance on the {purpose.label} forecasts: {over.map(product => product.name).join(", ")}.\n"
+  names = over.map(product => product.name).join(", ")
+  "Over tolerance on the {purpose.label} forecasts: {names}.\n"
 }
