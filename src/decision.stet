@@ -18,6 +18,9 @@ pub data Decision {
 }
 
 pub fn decide(options: Options) -> Decision {
+  // A failure of Python's is passed on, and isn't blamed on the user.
+  claim if legacy.went_wrong() { fails and not (fails BadInput) }
+
   (policies, warnings) = if options.file is some(file) {
     read_portfolio(file)
   } else {

@@ -26,6 +26,11 @@ pub table WrongAnswer | message: LogLine {
   unusable            | "stopped, or gave an answer of the wrong kind or out of range"
 }
 
+// Whether any call of Python has failed, or had its answer refused.
+pub spec fn went_wrong() -> Bool {
+  made_up_portfolio failed or age_band_selection failed or project failed
+}
+
 // A call panics if Python's process ends or its answer doesn't fit the operation's type. That's the
 // module's fault, so it's made a failure.
 fn contained<R: Copy + Owned>(
@@ -88,6 +93,8 @@ pub fn project_all(policies: [Policy], purpose: Purpose) -> List<Projection> {
   claim if succeeds {
     every projection in result { project(policies, projection.forecast) returned projection }
   }
+
+  claim if succeeds { project never failed }
 
   Forecast.all
     .filter(forecast => forecast.purpose == purpose)

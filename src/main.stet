@@ -54,16 +54,15 @@ fn run(options: Options) -> Output {
     options.within is not none and options.stand_ins is not none
   }
 
-  if options.csv { csv_run.run(options) } else { report_run.run(options) }
-}
+  // A failure of Python's is passed on, and isn't blamed on the user.
+  claim if legacy.went_wrong() { fails and not (fails BadInput) }
 
-spec fn python_went_wrong() -> Bool {
-  legacy.made_up_portfolio failed or legacy.age_band_selection failed or legacy.project failed
+  if options.csv { csv_run.run(options) } else { report_run.run(options) }
 }
 
 fn main() -> u8 {
   // Whichever call of Python fails or is refused, the exit code is 1 and there's no report.
-  claim if python_went_wrong() { result == 1 and io.write_stdout never called }
+  claim if legacy.went_wrong() { result == 1 and io.write_stdout never called }
   claim never uses Stdout except [io.write_stdout, cli.read, cli.report]
 
   // Once the options have been accepted, an exit code of 0 or 4 means that the whole report or CSV
