@@ -1,5 +1,5 @@
 #!/usr/bin/env python3
-"""Audits the built program's report as an actuary would, from the printed text and the rules in NOTES.md.
+"""Audits the built program's report as an actuary would, from its text and the rules in README.md and NOTES.md.
 
 It only takes made-up policies from the old module. The payouts and the age bands are worked out here.
 """
